@@ -1,0 +1,101 @@
+// Finding room for a canvas. Canvases hang side by side in one row, and a place on a wall is
+// measured from its left end.
+
+// The limit keeps sums of lengths far from overflow.
+pub type Cm = Int where 0 <= it <= 1_000_000_000
+
+pub data Canvas { width: Cm, height: Cm } where width > 0 and height > 0
+
+// Part of a wall, from floor to ceiling. `wall` is the wall's position in the show's list.
+pub data Stretch { wall: Size, left: Cm, right: Cm, height: Cm }
+
+// Whether there's at least `gap` of bare wall between the two, or they're on different walls.
+pub fn are_apart(a: Stretch, b: Stretch, gap: Cm) -> Bool {
+  a.wall != b.wall or a.right + gap <= b.left or b.right + gap <= a.left
+}
+
+// The canvas can hang in the stretch with its left edge at `left`, clear of all that's taken.
+pub spec fn fits(canvas: Canvas, stretch: Stretch, left: Int, taken: [Stretch], gap: Int) -> Bool {
+  stretch.left <= left
+    and left + canvas.width <= stretch.right
+    and canvas.height <= stretch.height
+    and every other in taken {
+      other.wall != stretch.wall
+        or other.right + gap <= left
+        or left + canvas.width + gap <= other.left
+    }
+}
+
+fn leftmost_fit(canvas: Canvas, stretch: Stretch, taken: [Stretch], gap: Cm) -> Cm? {
+  claim if result is some(left) { fits(canvas, stretch, left, taken, gap) }
+  claim every x: Cm {
+    if fits(canvas, stretch, x, taken, gap) { result is some(left) and left <= x }
+  }
+
+  if canvas.height > stretch.height { return none }
+
+  neighbors = taken.filter(other => other.wall == stretch.wall).sorted_by(other => other.left)
+  var left: Int = stretch.left
+  for at, other in neighbors {
+    invariant stretch.left <= left <= 2_000_000_000
+    invariant every passed in neighbors[..at] { passed.right + gap <= left }
+    invariant every x: Cm {
+      if fits(canvas, stretch, x, taken, gap) { left <= x }
+    }
+
+    if left + canvas.width + gap <= other.left { break }
+    left = max(left, other.right + gap)
+  }
+
+  if left + canvas.width <= stretch.right { left } else { none }
+}
+
+// Where a canvas hangs. `rank` is the position, from 0, of the choice that it's in.
+pub data Spot { rank: Size, place: Stretch }
+
+// The spot is the canvas's exact outline, in the choice that it names, and is free.
+pub spec fn is_free(
+  spot: Spot,
+  canvas: Canvas,
+  choices: [Stretch],
+  taken: [Stretch],
+  gap: Int,
+) -> Bool {
+  spot.rank < choices.size
+    and spot.place.wall == choices[spot.rank].wall
+    and spot.place.right == spot.place.left + canvas.width
+    and spot.place.height == canvas.height
+    and fits(canvas, choices[spot.rank], spot.place.left, taken, gap)
+}
+
+// `found` is free, and nothing is free in a better choice or further left in the same one. It's
+// none only if nothing is free at all.
+pub spec fn is_best(
+  found: Spot?,
+  canvas: Canvas,
+  choices: [Stretch],
+  taken: [Stretch],
+  gap: Int,
+) -> Bool {
+  (if found is some(spot) { is_free(spot, canvas, choices, taken, gap) })
+    and every rank in 0..choices.size {
+      every left: Cm {
+        if fits(canvas, choices[rank], left, taken, gap) {
+          found is some(spot)
+            and (spot.rank < rank or (spot.rank == rank and spot.place.left <= left))
+        }
+      }
+    }
+}
+
+pub fn best_spot(canvas: Canvas, choices: [Stretch], taken: [Stretch], gap: Cm) -> Spot? {
+  claim is_best(result, canvas, choices, taken, gap)
+
+  for rank, choice in choices {
+    left = leftmost_fit(canvas, choice, taken, gap) else continue
+    place = Stretch { wall: choice.wall, left, right: left + canvas.width, height: canvas.height }
+    return Spot { rank, place }
+  }
+
+  none
+}
