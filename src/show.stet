@@ -1,0 +1,117 @@
+// What the organizer fixes at the start: the walls, the order of the turns, and their deadlines.
+import time
+import unicode
+import ./space { Canvas, Cm, Stretch }
+
+// A name has to be typed as an argument, and a colon ends a wall's name in a wish.
+pub type Name = Text
+  where is_name(it),
+    "has to be a name with no colon or control character, no dash first and no space at either end"
+
+fn is_name(text: Str) -> Bool {
+  not text.is_empty()
+    and text == unicode.trim(text)
+    and not text.starts_with("-")
+    and not text.chars.any(c => c == ':' or c.is_unsafe_to_print())
+}
+
+pub data Wall { name: Name, length: Cm, height: Cm } where length > 0 and height > 0
+
+// Every turn is kept in the folder from the start, so a slip of the finger mustn't make billions.
+pub type Rounds = Int where 1 <= it <= 1000
+
+pub type TurnTime = time.Seconds where it >= 0s, "can't be negative"
+
+pub data Show {
+  walls: List<Wall>,     // in the order that the fallback tries them
+  painters: List<Name>,  // in the order of the first round
+  rounds: Rounds,
+  gap: Cm,
+  standard_canvas: Canvas,  // what the fallback hangs for a painter who gave no size
+  first_deadline: Moment,
+  turn_time: TurnTime,  // from one turn's deadline to the next
+} where painters.size > 0
+
+pub fn Show.turn_count(self) -> Size { @painters.size * @rounds }
+
+// Turns and painters are counted from 0, and rounds from 1.
+pub fn Show.round_of(self, turn: Size) -> Int { turn / @painters.size + 1 }
+
+pub fn Show.painter_of(self, turn: Size) -> Size {
+  claim result < @painters.size
+
+  step = turn % @painters.size
+  if @round_of(turn) % 2 == 1 { step } else { @painters.size - 1 - step }
+}
+
+pub fn Show.turn_of(self, painter: Size, round: Int) -> Size {
+  require painter < @painters.size and 1 <= round <= @rounds
+  claim result < @turn_count()
+  claim @painter_of(result) == painter and @round_of(result) == round
+
+  step = if round % 2 == 1 { painter } else { @painters.size - 1 - painter }
+  (round - 1) * @painters.size + step
+}
+
+pub fn Show.deadline(self, turn: Size) -> Moment { @first_deadline + @turn_time * turn }
+
+// Returns how many turns have reached their deadline.
+pub fn Show.overdue_count(self, now: Moment) -> Size {
+  claim result <= @turn_count()
+  claim every turn in 0..@turn_count() { (turn < result) == (@deadline(turn) <= now) }
+
+  var count = 0
+  while count < @turn_count() and @deadline(count) <= now { count += 1 }
+  count
+}
+
+pub fn Show.whole_wall(self, wall: Size) -> Stretch {
+  require wall < @walls.size
+
+  Stretch { wall, left: 0, right: @walls[wall].length, height: @walls[wall].height }
+}
+
+pub fn Show.has_stretch(self, stretch: Stretch) -> Bool {
+  @walls.get(stretch.wall) is some(wall)
+    and stretch.left < stretch.right <= wall.length
+    and stretch.height == wall.height
+}
+
+pub fn Show.can_hold(self, canvas: Canvas) -> Bool {
+  @walls.any(wall => canvas.width <= wall.length and canvas.height <= wall.height)
+}
+
+pub fn Show.find_painter(self, name: Str) -> Size? {
+  key = unicode.name_key(name)
+  @painters.find_where(painter => unicode.name_key(painter) == key)
+}
+
+pub fn Show.find_wall(self, name: Str) -> Size? {
+  key = unicode.name_key(name)
+  @walls.find_where(wall => unicode.name_key(wall.name) == key)
+}
+
+// Returns the reason, if a show shouldn't start like this.
+pub fn Show.mistake(self, now: Moment) -> Text? {
+  if repeated(@painters) is some(name) { return "the painter {name} is listed twice" }
+  if repeated(@walls.map(wall => wall.name)) is some(name) {
+    return "the wall {name} is listed twice"
+  }
+
+  if not @can_hold(@standard_canvas) { return "the standard canvas doesn't fit on any wall" }
+  if @first_deadline <= now { return "the first deadline has already passed" }
+  if @deadline(@turn_count() - 1).ms() > time.max_millis {
+    return "the last deadline is after the year 9999"
+  }
+
+  none
+}
+
+fn repeated(names: [Name]) -> Name? {
+  var seen = Set<Text>()
+  for name in names {
+    if not seen.add(unicode.name_key(name)) { return name }
+  }
+
+  none
+}

@@ -1,0 +1,40 @@
+import ./samples { hour, sample_show }
+
+test "the order reverses each round" {
+  show = Show { ..sample_show(), rounds: 3 }
+  expect List.filled_by(show.turn_count(), turn => show.painter_of(turn))
+    == [0, 1, 2, 2, 1, 0, 0, 1, 2]
+  expect show.turn_of(0, 2) == 5
+}
+
+test "a turn is overdue from the very moment of its deadline" {
+  show = sample_show()
+  expect show.overdue_count(hour(1) - 1us) == 0
+  expect show.overdue_count(hour(1)) == 1
+  expect show.overdue_count(hour(3) + 59m) == 3
+  expect show.overdue_count(hour(1_000_000)) == 6
+  expect Show { ..show, turn_time: 0s }.overdue_count(hour(1)) == 6
+}
+
+test "names are found in any case" {
+  expect sample_show().find_painter("BOB") == 1
+  expect sample_show().find_wall("South") == 1
+  expect sample_show().find_painter("Bo") is none
+}
+
+expect is_name("Zoë de Wit")
+expect not is_name(each("", " Ann", "-Ann", "a:b", "a\nb"))
+
+test "mistakes in a setup are named" {
+  show = sample_show()
+  expect show.mistake(hour(0)) is none
+  expect show.mistake(hour(1)) == "the first deadline has already passed"
+  expect Show { ..show, painters: ["Ann", "ann"] }.mistake(hour(0))
+    == "the painter ann is listed twice"
+  expect Show { ..show, walls: show.walls + show.walls }.mistake(hour(0))
+    == "the wall north is listed twice"
+  expect Show { ..show, standard_canvas: Canvas { width: 1, height: 251 } }.mistake(hour(0))
+    == "the standard canvas doesn't fit on any wall"
+  expect Show { ..show, turn_time: 1h * 100_000_000 }.mistake(hour(0))
+    == "the last deadline is after the year 9999"
+}
