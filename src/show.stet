@@ -71,6 +71,15 @@ pub fn Show.whole_wall(self, wall: Size) -> Stretch {
   Stretch { wall, left: 0, right: @walls[wall].length, height: @walls[wall].height }
 }
 
+pub fn Show.whole_walls(self) -> List<Stretch> {
+  claim result.size == @walls.size
+  claim every at, wall in @walls {
+    result[at] == Stretch { wall: at, left: 0, right: wall.length, height: wall.height }
+  }
+
+  List.filled_by(@walls.size, wall => @whole_wall(wall))
+}
+
 pub fn Show.has_stretch(self, stretch: Stretch) -> Bool {
   @walls.get(stretch.wall) is some(wall)
     and stretch.left < stretch.right <= wall.length
