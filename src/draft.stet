@@ -20,10 +20,32 @@ pub type Draft {
   pub readonly show: Show,
   pub readonly answers: List<Answer>,
   pub readonly outcomes: List<Outcome>,
+  pub readonly overdue_count: Size = 0,  // how many turns have been seen to reach their deadline
 }
-  claim @answers.size == @outcomes.size
+  claim @overdue_count <= @answers.size
+  claim @answers.size == @outcomes.size == @show.painters.size * @show.rounds
   claim follows_turn_order(@show, @answers, @outcomes)
   claim is_used_in_order(@outcomes)
+  // No turn outlasts its deadline, and none gets the fallback before it.
+  claim every turn in 0..@overdue_count { @outcomes[turn] is not :waiting }
+  claim every turn in @overdue_count..@outcomes.size {
+    if @outcomes[turn] is :used(found) { is_own_choice(found, @answers[turn]) }
+  }
+  claim every method { keeps_used_turns(old self, self) }
+
+spec fn keeps_used_turns(was: Draft, now: Draft) -> Bool {
+  now.show == was.show and every turn, outcome in was.outcomes {
+    outcome is :waiting
+      or (now.outcomes[turn] == outcome and now.answers[turn] == was.answers[turn])
+  }
+}
+
+spec fn is_own_choice(found: Spot?, answer: Answer) -> Bool {
+  match found {
+    some(spot) => answer.canvas is not none and spot.rank < answer.wishes.size
+    none => answer.is_final and answer.wishes.size == 0
+  }
+}
 
 spec fn hung_in(outcomes: [Outcome]) -> [Stretch] {
   outcomes.filter_map(outcome => if outcome is :used(some(spot)) { some(spot.place) } else { none })
@@ -78,11 +100,12 @@ fn is_as_wished(found: Spot?, answer: Answer) -> Bool {
   }
 }
 
-// Uses every turn that can be used.
-fn Draft.advance(edit self) {
-  claim @answers == old @answers and @show == old @show
-  claim every turn, outcome in old @outcomes { outcome is :waiting or @outcomes[turn] == outcome }
+// Uses every turn that can be used, given how many are overdue.
+fn Draft.advance(edit self, overdue_count: Size) {
+  require @overdue_count <= overdue_count <= @answers.size
+  claim @answers == old @answers and @overdue_count == overdue_count
 
+  @overdue_count = overdue_count
   var taken = List<Stretch>()
   for turn, answer in @answers {
     invariant @outcomes.size == @answers.size
@@ -92,12 +115,22 @@ fn Draft.advance(edit self) {
 
     if @outcomes[turn] is :waiting {
       found = choose(@show, answer, taken)
-      if not is_as_wished(found, answer) { return }
+      if turn >= overdue_count and not is_as_wished(found, answer) { return }
       @outcomes[turn] = :used(found)
     }
 
     if @outcomes[turn].place() is some(place) { taken.push(place) }
   }
+}
+
+// Gives the fallback to each turn whose deadline has come. A clock that goes back reopens nothing.
+pub fn Draft.catch_up(edit self, now: Moment) {
+  claim @answers == old @answers
+  claim every turn in 0..@answers.size {
+    (turn < @overdue_count) == (turn < old @overdue_count or @show.deadline(turn) <= now)
+  }
+
+  @advance(max(@overdue_count, @show.overdue_count(now)))
 }
 
 pub type Refusal = turn_is_used | wishes_are_final | off_the_wall | canvas_too_large
@@ -117,13 +150,19 @@ fn Draft.refusal(self, turn: Size, answer: Answer) -> Refusal? {
   none
 }
 
-// Replaces a turn's answer, and acts on it.
-pub fn Draft.accept(edit self, turn: Size, take answer: Answer) {
+// Replaces a turn's answer, and acts on it. The deadlines are applied first, and stay applied even
+// if the answer is refused.
+pub fn Draft.accept(edit self, turn: Size, take answer: Answer, now: Moment) {
   require turn < @answers.size
+  claim if @show.deadline(turn) <= now or old @outcomes[turn] is not :waiting {
+    fails :turn_is_used
+  }
+
   claim if succeeds { @answers == (old @answers).with_item_at(turn, old answer) }
   claim if fails { @answers == old @answers }
 
+  @catch_up(now)
   if @refusal(turn, answer) is some(reason) { fail reason }
   @answers[turn] = answer
-  @advance()
+  @advance(@overdue_count)
 }

@@ -1,4 +1,4 @@
-import ./samples { sample_show }
+import ./samples { hour, sample_show }
 import ./space { Cm }
 
 fn north(left: Cm, right: Cm) -> Stretch { Stretch { wall: 0, left, right, height: 250 } }
@@ -8,6 +8,8 @@ fn south(left: Cm, right: Cm) -> Stretch { Stretch { wall: 1, left, right, heigh
 fn wishing(take wishes: List<Stretch>) -> Answer {
   Answer { wishes, canvas: Canvas { width: 100, height: 80 } }
 }
+
+fn Draft.answer(edit self, turn: Size, take answer: Answer) { @accept(turn, answer, hour(0)) }
 
 fn Draft.at(self, turn: Size) -> Text {
   match @outcomes[turn] {
@@ -19,43 +21,79 @@ fn Draft.at(self, turn: Size) -> Text {
 
 test "saved wishes are acted on when their turn comes" {
   var draft = Draft.new(sample_show())
-  draft.accept(1, wishing([north(0, 200), south(0, 300)]))
+  draft.answer(1, wishing([north(0, 200), south(0, 300)]))
   expect draft.at(1) == "waiting"
 
-  draft.accept(0, wishing([north(0, 400)]))
+  draft.answer(0, wishing([north(0, 400)]))
   expect draft.at(0) == "north 0-100" and draft.at(1) == "south 0-100" and draft.at(2) == "waiting"
 }
 
 test "a turn waits for a canvas size, and for a wish that has room" {
   var draft = Draft.new(sample_show())
-  draft.accept(0, Answer { wishes: [north(0, 400)] })
+  draft.answer(0, Answer { wishes: [north(0, 400)] })
   expect draft.at(0) == "waiting"
-  draft.accept(0, wishing([north(0, 99)]))
+  draft.answer(0, wishing([north(0, 99)]))
   expect draft.at(0) == "waiting"
-  draft.accept(0, wishing([north(0, 100)]))
+  draft.answer(0, wishing([north(0, 100)]))
   expect draft.at(0) == "north 0-100"
 }
 
 test "a used turn takes no other answer" {
   var draft = Draft.new(sample_show())
-  draft.accept(0, wishing([north(0, 400)]))
-  expect draft.accept(0, wishing([south(0, 300)])) fails :turn_is_used
+  draft.answer(0, wishing([north(0, 400)]))
+  expect draft.answer(0, wishing([south(0, 300)])) fails :turn_is_used
 }
 
 test "final wishes can be passed up, but not changed" {
   var draft = Draft.new(sample_show())
   promise = Answer { wishes: [north(0, 400)], is_final: true }
-  draft.accept(0, promise)
-  expect draft.accept(0, Answer { ..promise, is_final: false }) fails :wishes_are_final
-  expect draft.accept(0, Answer { ..promise, wishes: [south(0, 300)] }) fails :wishes_are_final
-  draft.accept(0, Answer { is_final: true })
+  draft.answer(0, promise)
+  expect draft.answer(0, Answer { ..promise, is_final: false }) fails :wishes_are_final
+  expect draft.answer(0, Answer { ..promise, wishes: [south(0, 300)] }) fails :wishes_are_final
+  draft.answer(0, Answer { is_final: true })
   expect draft.at(0) == "nothing"
 }
 
 test "an answer has to suit the walls" {
   var draft = Draft.new(sample_show())
-  expect draft.accept(0, wishing([each(north(0, 401), north(5, 5))])) fails :off_the_wall
-  expect draft.accept(0, Answer {
+  expect draft.answer(0, wishing([each(north(0, 401), north(5, 5))])) fails :off_the_wall
+  expect draft.answer(0, Answer {
     canvas: Canvas { width: 401, height: 1 },
   }) fails :canvas_too_large
+}
+
+test "a silent painter gets the standard canvas in the first free space" {
+  var draft = Draft.new(sample_show())
+  draft.answer(1, wishing([north(0, 400)]))
+  draft.catch_up(hour(1) - 1us)
+  expect draft.at(0) == "waiting"
+  draft.catch_up(hour(1))
+  expect draft.at(0) == "north 0-50" and draft.at(1) == "north 60-160" and draft.at(2) == "waiting"
+}
+
+test "the fallback uses as much of an answer as there is" {
+  var draft = Draft.new(sample_show())
+  draft.answer(0, Answer { wishes: [south(100, 300)] })
+  draft.answer(1, wishing([south(100, 200)]))
+  draft.answer(2, Answer { ..wishing([south(100, 200)]), is_final: true })
+  draft.catch_up(hour(3))
+  expect draft.at(0) == "south 100-150"
+  expect draft.at(1) == "north 0-100"
+  expect draft.at(2) == "nothing"
+}
+
+test "an answer counts until the deadline, and not at it" {
+  var in_time = Draft.new(sample_show()), late = Draft.new(sample_show())
+  in_time.accept(0, wishing([south(0, 300)]), hour(1) - 1us)
+  in_time.catch_up(hour(1))
+  expect in_time.at(0) == "south 0-100"
+
+  expect late.accept(0, wishing([south(0, 300)]), hour(1)) fails :turn_is_used
+  expect late.at(0) == "north 0-50"
+}
+
+test "a clock that goes back reopens nothing" {
+  var draft = Draft.new(sample_show())
+  draft.catch_up(hour(1))
+  expect draft.accept(0, wishing([south(0, 300)]), hour(0)) fails :turn_is_used
 }
