@@ -1,6 +1,6 @@
 // The choosing itself: each turn's answer, and what became of it.
 import ./show { Show }
-import ./space { Canvas, Spot, Stretch }
+import ./space { Canvas, Cm, Spot, Stretch }
 
 // What a painter has asked for in one turn. Wishes are best first.
 pub data Answer { wishes: List<Stretch> = [], is_final: Bool = false, canvas: Canvas? = none }
@@ -25,7 +25,7 @@ pub type Draft {
   claim @overdue_count <= @answers.size
   claim @answers.size == @outcomes.size == @show.painters.size * @show.rounds
   claim follows_turn_order(@show, @answers, @outcomes)
-  claim is_used_in_order(@outcomes)
+  claim early_turns_are_safe(@answers, @outcomes, @show.gap)
   // No turn outlasts its deadline, and none gets the fallback before it.
   claim every turn in 0..@overdue_count { @outcomes[turn] is not :waiting }
   claim every turn in @overdue_count..@outcomes.size {
@@ -67,10 +67,14 @@ spec fn follows_turn_order(show: Show, answers: [Answer], outcomes: [Outcome]) -
   }
 }
 
-spec fn is_used_in_order(outcomes: [Outcome]) -> Bool {
-  every turn, outcome in outcomes {
+// Each canvas that was hung early is clear of everywhere that a waiting turn before it could go.
+spec fn early_turns_are_safe(answers: [Answer], outcomes: [Outcome], gap: Cm) -> Bool {
+  answers.size == outcomes.size and every turn, outcome in outcomes {
     every earlier in 0..turn {
-      if outcomes[earlier] is :waiting { outcome is :waiting }
+      if outcome is :used(some(spot)) and outcomes[earlier] is :waiting {
+        answers[earlier].is_final
+          and every wish in answers[earlier].wishes { space.are_apart(wish, spot.place, gap) }
+      }
     }
   }
 }
@@ -100,7 +104,25 @@ fn is_as_wished(found: Spot?, answer: Answer) -> Bool {
   }
 }
 
-// Uses every turn that can be used, given how many are overdue.
+// Whether a turn that has this answer, and is still waiting, might yet need the place or the gap
+// around it. Until its wishes are final, it might go anywhere.
+fn Answer.may_need(self, place: Stretch, gap: Cm) -> Bool {
+  not @is_final or @wishes.any(wish => not space.are_apart(wish, place, gap))
+}
+
+// Whether the turn is sure to get `found`, whatever the waiting turns before it do. They can only
+// take space away, so the best spot stays the best unless they can touch that very spot.
+fn is_certain(found: Spot?, turn: Size, answers: [Answer], outcomes: [Outcome], gap: Cm) -> Bool {
+  require turn <= answers.size == outcomes.size
+
+  spot = found else return true
+  not any earlier in 0..turn {
+    outcomes[earlier] is :waiting and answers[earlier].may_need(spot.place, gap)
+  }
+}
+
+// Uses every turn that can be used, given how many are overdue. One pass is enough, since no turn
+// waits for a later one.
 fn Draft.advance(edit self, overdue_count: Size) {
   require @overdue_count <= overdue_count <= @answers.size
   claim @answers == old @answers and @overdue_count == overdue_count
@@ -110,17 +132,36 @@ fn Draft.advance(edit self, overdue_count: Size) {
   for turn, answer in @answers {
     invariant @outcomes.size == @answers.size
     invariant taken == hung_in(@outcomes[..turn])
-    invariant follows_turn_order(@show, @answers, @outcomes) and is_used_in_order(@outcomes)
-    invariant every earlier in 0..turn { @outcomes[earlier] is not :waiting }
+    invariant follows_turn_order(@show, @answers, @outcomes)
+    invariant early_turns_are_safe(@answers, @outcomes, @show.gap)
+    invariant every earlier in 0..min(turn, overdue_count) { @outcomes[earlier] is not :waiting }
 
     if @outcomes[turn] is :waiting {
       found = choose(@show, answer, taken)
-      if turn >= overdue_count and not is_as_wished(found, answer) { return }
-      @outcomes[turn] = :used(found)
+      is_due = turn < overdue_count or is_as_wished(found, answer)
+      if is_due and is_certain(found, turn, @answers, @outcomes, @show.gap) {
+        proof using_keeps_turn_order(@show, @answers, @outcomes, turn, found)
+        @outcomes[turn] = :used(found)
+      }
     }
 
     if @outcomes[turn].place() is some(place) { taken.push(place) }
   }
+}
+
+// Using a turn late changes nothing for the turns after it that were used early.
+proof fn using_keeps_turn_order(
+  show: Show,
+  answers: [Answer],
+  outcomes: [Outcome],
+  turn: Size,
+  found: Spot?,
+) {
+  require turn < outcomes.size and outcomes[turn] is :waiting
+  require follows_turn_order(show, answers, outcomes)
+  require early_turns_are_safe(answers, outcomes, show.gap)
+  require is_strict_result(found, show, answers[turn], hung_in(outcomes[..turn]))
+  claim follows_turn_order(show, answers, outcomes.with_item_at(turn, :used(found)))
 }
 
 // Gives the fallback to each turn whose deadline has come. A clock that goes back reopens nothing.

@@ -97,3 +97,49 @@ test "a clock that goes back reopens nothing" {
   draft.catch_up(hour(1))
   expect draft.accept(0, wishing([south(0, 300)]), hour(0)) fails :turn_is_used
 }
+
+// Ann's wishes are final, but she hasn't measured her canvas.
+fn draft_with_promise(take wishes: List<Stretch>) -> Draft {
+  var draft = Draft.new(sample_show())
+  draft.answer(0, Answer { wishes, is_final: true })
+  draft
+}
+
+test "a turn finishes early if the final wishes before it lie elsewhere" {
+  var draft = draft_with_promise([north(0, 200)])
+  draft.answer(1, wishing([north(210, 400)]))
+  draft.answer(2, wishing([north(210, 400), south(0, 300)]))
+  expect draft.at(0) == "waiting"
+    and draft.at(1) == "north 210-310"
+    and draft.at(2) == "south 0-100"
+
+  draft.answer(0, Answer { ..draft.answers[0], canvas: Canvas { width: 200, height: 80 } })
+  expect draft.at(0) == "north 0-200" and draft.at(1) == "north 210-310"
+}
+
+test "a turn waits if its best spot is within the gap of an earlier wish, even a last one" {
+  var draft = draft_with_promise([south(0, 100), north(0, 200)])
+  draft.answer(1, wishing([north(209, 400), south(200, 300)]))
+  expect draft.at(1) == "waiting"
+
+  draft.catch_up(hour(1))
+  expect draft.at(0) == "south 0-50" and draft.at(1) == "north 209-309"
+}
+
+test "wishes that aren't final hold up every later canvas, but not a pass" {
+  var draft = Draft.new(sample_show())
+  draft.answer(0, Answer { wishes: [north(0, 200)] })
+  draft.answer(1, wishing([south(0, 300)]))
+  draft.answer(2, Answer { is_final: true })
+  expect draft.at(1) == "waiting" and draft.at(2) == "nothing"
+}
+
+test "a turn that waits for an earlier one holds up later ones in its own right" {
+  var draft = draft_with_promise([north(0, 200)])
+  draft.answer(1, Answer { ..wishing([north(0, 200), south(0, 100)]), is_final: true })
+  draft.answer(2, wishing([south(0, 300)]))
+  expect draft.at(2) == "waiting"
+
+  draft.answer(0, Answer { ..draft.answers[0], canvas: Canvas { width: 150, height: 80 } })
+  expect draft.at(1) == "south 0-100" and draft.at(2) == "south 110-210"
+}
