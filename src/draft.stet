@@ -31,7 +31,27 @@ pub type Draft {
   claim every turn in @overdue_count..@outcomes.size {
     if @outcomes[turn] is :used(found) { is_own_choice(found, @answers[turn]) }
   }
-  claim every method { keeps_used_turns(old self, self) }
+  claim every answer in @answers {
+    every wish in answer.wishes { is_on_wall(wish, @show) }
+  }
+  claim every method {
+    keeps_used_turns(old self, self) and keeps_final_wishes(old self, self)
+  }
+
+spec fn is_on_wall(stretch: Stretch, show: Show) -> Bool {
+  stretch.wall < show.walls.size
+    and stretch.left < stretch.right <= show.walls[stretch.wall].length
+    and stretch.height <= show.walls[stretch.wall].height
+}
+
+spec fn keeps_final_wishes(was: Draft, now: Draft) -> Bool {
+  every turn, answer in was.answers {
+    if answer.is_final {
+      now.answers[turn].is_final
+        and (now.answers[turn].wishes == answer.wishes or now.answers[turn].wishes.size == 0)
+    }
+  }
+}
 
 spec fn keeps_used_turns(was: Draft, now: Draft) -> Bool {
   now.show == was.show and every turn, outcome in was.outcomes {
@@ -206,4 +226,52 @@ pub fn Draft.accept(edit self, turn: Size, take answer: Answer, now: Moment) {
   if @refusal(turn, answer) is some(reason) { fail reason }
   @answers[turn] = answer
   @advance(@overdue_count)
+}
+
+// No two canvases overlap, or come closer than the gap.
+pub proof fn canvases_keep_their_distance(draft: Draft, first: Size, second: Size) {
+  require first < second < draft.outcomes.size
+  claim if draft.outcomes[first] is :used(some(a)) and draft.outcomes[second] is :used(some(b)) {
+    a.place.wall != b.place.wall
+      or max(a.place.left, b.place.left) - min(a.place.right, b.place.right) >= draft.show.gap
+  }
+}
+
+// A canvas is wholly on its wall, and has the size that its painter gave. If their wishes were
+// final, it's inside one of them.
+pub proof fn canvases_hang_where_they_may(draft: Draft, turn: Size, spot: Spot) {
+  require turn < draft.outcomes.size and draft.outcomes[turn] == :used(some(spot))
+  claim is_on_wall(spot.place, draft.show)
+  claim if draft.answers[turn].canvas is some(canvas) {
+    spot.place.right - spot.place.left == canvas.width and spot.place.height == canvas.height
+  }
+
+  claim if draft.answers[turn].is_final {
+    any wish in draft.answers[turn].wishes {
+      wish.wall == spot.place.wall
+        and wish.left <= spot.place.left
+        and spot.place.right <= wish.right
+    }
+  }
+}
+
+// The finished plan depends only on the accepted answers, and not on when they came or on which
+// turns finished early.
+pub proof fn timing_never_matters(a: Draft, b: Draft) {
+  require a.show == b.show and a.answers == b.answers
+  require not a.outcomes.has(:waiting) and not b.outcomes.has(:waiting)
+  claim a.outcomes == b.outcomes
+
+  same_start(a, b, a.outcomes.size)
+}
+
+proof fn same_start(a: Draft, b: Draft, count: Size) {
+  require a.show == b.show and a.answers == b.answers and count <= a.outcomes.size
+  require not a.outcomes.has(:waiting) and not b.outcomes.has(:waiting)
+  claim a.outcomes[..count] == b.outcomes[..count]
+
+  if count > 0 {
+    same_start(a, b, count - 1)
+    prove a.outcomes[count - 1] == b.outcomes[count - 1]
+  }
 }
