@@ -92,11 +92,31 @@ spec fn early_turns_are_safe(answers: [Answer], outcomes: [Outcome], gap: Cm) ->
   answers.size == outcomes.size and every turn, outcome in outcomes {
     every earlier in 0..turn {
       if outcome is :used(some(spot)) and outcomes[earlier] is :waiting {
-        answers[earlier].is_final
-          and every wish in answers[earlier].wishes { space.are_apart(wish, spot.place, gap) }
+        stays_clear(answers[earlier], spot.place, gap)
       }
     }
   }
+}
+
+spec fn stays_clear(answer: Answer, place: Stretch, gap: Cm) -> Bool {
+  answer.is_final and every wish in answer.wishes { space.are_apart(wish, place, gap) }
+}
+
+// The turn is waiting, although it could have its own choice and no earlier turn could interfere.
+spec fn is_ready(show: Show, answers: [Answer], outcomes: [Outcome], turn: Int) -> Bool {
+  0 <= turn < answers.size == outcomes.size and outcomes[turn] is :waiting and any found: Spot? {
+    is_strict_result(found, show, answers[turn], hung_in(outcomes[..turn]))
+      and is_own_choice(found, answers[turn])
+      and every earlier in 0..turn {
+        if found is some(spot) and outcomes[earlier] is :waiting {
+          stays_clear(answers[earlier], spot.place, show.gap)
+        }
+      }
+  }
+}
+
+pub spec fn Draft.has_gone_as_far_as_it_can(self) -> Bool {
+  every turn in 0..@outcomes.size { not is_ready(@show, @answers, @outcomes, turn) }
 }
 
 pub fn Draft.new(take show: Show) -> Draft {
@@ -146,6 +166,7 @@ fn is_certain(found: Spot?, turn: Size, answers: [Answer], outcomes: [Outcome], 
 fn Draft.advance(edit self, overdue_count: Size) {
   require @overdue_count <= overdue_count <= @answers.size
   claim @answers == old @answers and @overdue_count == overdue_count
+  claim @has_gone_as_far_as_it_can()
 
   @overdue_count = overdue_count
   var taken = List<Stretch>()
@@ -154,6 +175,7 @@ fn Draft.advance(edit self, overdue_count: Size) {
     invariant taken == hung_in(@outcomes[..turn])
     invariant follows_turn_order(@show, @answers, @outcomes)
     invariant early_turns_are_safe(@answers, @outcomes, @show.gap)
+    invariant every earlier in 0..turn { not is_ready(@show, @answers, @outcomes, earlier) }
     invariant every earlier in 0..min(turn, overdue_count) { @outcomes[earlier] is not :waiting }
 
     if @outcomes[turn] is :waiting {
@@ -187,6 +209,7 @@ proof fn using_keeps_turn_order(
 // Gives the fallback to each turn whose deadline has come. A clock that goes back reopens nothing.
 pub fn Draft.catch_up(edit self, now: Moment) {
   claim @answers == old @answers
+  claim @has_gone_as_far_as_it_can()
   claim every turn in 0..@answers.size {
     (turn < @overdue_count) == (turn < old @overdue_count or @show.deadline(turn) <= now)
   }
@@ -221,6 +244,7 @@ pub fn Draft.accept(edit self, turn: Size, take answer: Answer, now: Moment) {
 
   claim if succeeds { @answers == (old @answers).with_item_at(turn, old answer) }
   claim if fails { @answers == old @answers }
+  claim @has_gone_as_far_as_it_can()
 
   @catch_up(now)
   if @refusal(turn, answer) is some(reason) { fail reason }

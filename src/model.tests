@@ -1,0 +1,119 @@
+// Plays random answers and waits, and compares the plan with one that's worked out in strict turn
+// order, a centimetre at a time.
+import ./draft { Answer, Draft }
+import ./samples { hour }
+import ./show { Show, Wall }
+import ./space { Canvas, Stretch }
+
+const turn_count = 6
+const wall_length = 12
+const wall_heights = [3, 2]
+
+type Turn = Int where 0 <= it < turn_count
+type WallNumber = Int where 0 <= it <= 1
+type Gap = Int where 0 <= it <= 2
+type Left = Int where 0 <= it < wall_length
+type Length = Int where 1 <= it <= 6
+type Height = Int where 1 <= it <= 3
+
+data Wish { wall: WallNumber, left: Left, length: Length }
+
+type Step =
+  | wish(turn: Turn, first: Wish, second: Wish?, is_final: Bool)
+  | measure(turn: Turn, width: Length, height: Height)
+  | pass(turn: Turn)
+  | wait
+
+fn small_show(gap: Gap) -> Show {
+  Show {
+    walls: [
+      Wall { name: "a", length: wall_length, height: wall_heights[0] },
+      Wall { name: "b", length: wall_length, height: wall_heights[1] },
+    ],
+    painters: ["Ann", "Bob", "Cy"],
+    rounds: 2,
+    gap,
+    standard_canvas: Canvas { width: 2, height: 2 },
+    first_deadline: hour(1),
+    turn_time: 1h,
+  }
+}
+
+fn Wish.stretch(self) -> Stretch {
+  right = min(@left + @length, wall_length)
+  Stretch { wall: @wall, left: @left, right, height: wall_heights[@wall] }
+}
+
+// Returns each turn's wall, left edge and right edge.
+fn strict_plan(answers: [Answer], gap: Int) -> List<(Int, Int, Int)?> {
+  var is_covered = [[false; wall_length]; 2], plan = List<(Int, Int, Int)?>()
+  for answer in answers {
+    width: Int = answer.canvas?.width else 2
+    height: Int = answer.canvas?.height else 2
+    var choices: List<(Int, Int, Int)> =
+      answer.wishes.map(w => (Int(w.wall), Int(w.left), Int(w.right)))
+    if not answer.is_final { choices.extend([(0, 0, wall_length), (1, 0, wall_length)]) }
+
+    var free = List<(Int, Int, Int)>()
+    for (wall, from, to) in choices {
+      for left in from..=to - width {
+        around = is_covered[wall][max(left - gap, 0)..min(left + width + gap, wall_length)]
+        if height <= wall_heights[wall] and not around.has(true) {
+          free.push((wall, left, left + width))
+        }
+      }
+    }
+
+    plan.push(free.first())
+    (wall, left, right) = free.first() else continue
+    for cm in left..right { is_covered[wall][cm] = true }
+  }
+
+  plan
+}
+
+// Every turn starts with final wishes or none, so that many finish early.
+test "the plan is that of strict turn order" (gap: Gap, promises: [Wish?; 6], steps: List<Step>) {
+  var draft = Draft.new(small_show(gap)), hours = 0
+  var accepted = List.filled(turn_count, Answer {})
+  for turn, promise in promises {
+    wish = promise else continue
+    accepted[turn] = Answer { wishes: [wish.stretch()], is_final: true }
+    draft.accept(turn, accepted[turn], hour(0))
+  }
+
+  for step in steps {
+    (turn, answer) = match step {
+      :wish(turn, first, second, is_final) => {
+        wishes = [some(first), second].filter_map(wish => wish?.stretch())
+        (turn, Answer { ..accepted[turn], wishes, is_final })
+      }
+      :measure(turn, width, height) =>
+        (turn, Answer { ..accepted[turn], canvas: Canvas { width, height } })
+      :pass(turn) => (turn, Answer { is_final: true })
+      :wait => {
+        hours += 1
+        continue
+      }
+    }
+
+    draft.accept(turn, answer, hour(hours)) catch refusal {
+      expect if refusal is :wishes_are_final {
+        accepted[turn].is_final
+      } else {
+        refusal is :turn_is_used and draft.outcomes[turn] is :used(_)
+      }
+
+      continue
+    }
+
+    expect hours <= turn
+    accepted[turn] = answer
+  }
+
+  draft.catch_up(hour(turn_count))
+  expect not draft.outcomes.has(:waiting)
+  places = draft.outcomes.map(outcome => outcome.place())
+  expect places.map(place => place.map(p => (Int(p.wall), Int(p.left), Int(p.right))))
+    == strict_plan(accepted, gap)
+}
