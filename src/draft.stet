@@ -244,6 +244,7 @@ pub fn Draft.accept(edit self, turn: Size, take answer: Answer, now: Moment) {
 
   claim if succeeds { @answers == (old @answers).with_item_at(turn, old answer) }
   claim if fails { @answers == old @answers }
+  claim if fails :turn_is_used { @outcomes[turn] is not :waiting }
   claim @has_gone_as_far_as_it_can()
 
   @catch_up(now)

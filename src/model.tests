@@ -72,6 +72,13 @@ fn strict_plan(answers: [Answer], gap: Int) -> List<(Int, Int, Int)?> {
   plan
 }
 
+fn finished_plan(take draft: Draft) -> List<(Int, Int, Int)?> {
+  draft.catch_up(hour(turn_count))
+  expect not draft.outcomes.has(:waiting)
+  places = draft.outcomes.map(outcome => outcome.place())
+  places.map(place => place.map(p => (Int(p.wall), Int(p.left), Int(p.right))))
+}
+
 // Every turn starts with final wishes or none, so that many finish early.
 test "the plan is that of strict turn order" (gap: Gap, promises: [Wish?; 6], steps: List<Step>) {
   var draft = Draft.new(small_show(gap)), hours = 0
@@ -111,9 +118,26 @@ test "the plan is that of strict turn order" (gap: Gap, promises: [Wish?; 6], st
     accepted[turn] = answer
   }
 
-  draft.catch_up(hour(turn_count))
-  expect not draft.outcomes.has(:waiting)
-  places = draft.outcomes.map(outcome => outcome.place())
-  expect places.map(place => place.map(p => (Int(p.wall), Int(p.left), Int(p.right))))
-    == strict_plan(accepted, gap)
+  expect finished_plan(draft) == strict_plan(accepted, gap)
+}
+
+// Random steps seldom put an early canvas right beside a waiting turn's wish, so try all such
+// pairs.
+test "an early turn beside a waiting one gets its strict place" {
+  gap: Gap = each(0..=2)
+  for first_left in 0..wall_length {
+    for second_left in 0..wall_length {
+      promise = Wish { wall: 0, left: first_left, length: 3 }.stretch()
+      beside = Wish { wall: 0, left: second_left, length: 4 }.stretch()
+      var answers = List.filled(turn_count, Answer {})
+      answers[0] = Answer { wishes: [promise], is_final: true }
+      answers[1] = Answer { wishes: [beside], canvas: Canvas { width: 2, height: 1 } }
+
+      var draft = Draft.new(small_show(gap))
+      for turn in 0..2 { draft.accept(turn, answers[turn], hour(0)) }
+      answers[0].canvas = Canvas { width: 3, height: 1 }
+      draft.accept(0, answers[0], hour(0))
+      expect finished_plan(draft) == strict_plan(answers, gap)
+    }
+  }
 }
