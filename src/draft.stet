@@ -1,4 +1,5 @@
 // The choosing itself: each turn's answer, and what became of it.
+import json { Json }
 import ./show { Show }
 import ./space { Canvas, Cm, Spot, Stretch }
 
@@ -53,7 +54,7 @@ spec fn keeps_final_wishes(was: Draft, now: Draft) -> Bool {
   }
 }
 
-spec fn keeps_used_turns(was: Draft, now: Draft) -> Bool {
+pub spec fn keeps_used_turns(was: Draft, now: Draft) -> Bool {
   now.show == was.show and every turn, outcome in was.outcomes {
     outcome is :waiting
       or (now.outcomes[turn] == outcome and now.answers[turn] == was.answers[turn])
@@ -126,6 +127,27 @@ pub fn Draft.new(take show: Show) -> Draft {
     answers: List.filled(count, Answer {}),
     outcomes: List.filled(count, Outcome.waiting),
   }
+}
+
+// A draft as it's kept in the folder.
+pub data Saved { show: Show, answers: List<Answer>, outcomes: List<Outcome>, overdue_count: Size }
+pub Saved is Json { is_saved = true }
+
+pub fn Draft.saved(self) -> Saved {
+  Saved { show: @show, answers: @answers, outcomes: @outcomes, overdue_count: @overdue_count }
+}
+
+// Works the outcomes out again from the answers, and returns none unless they're the saved ones.
+pub fn Draft.restore(saved: Saved) -> Draft? {
+  claim if result is some(draft) { draft.saved() == saved }
+
+  Saved { show, answers, outcomes, overdue_count } = saved
+  if answers.size != show.turn_count() or overdue_count > answers.size { return none }
+  if not answers.all(answer => answer.wishes.all(wish => show.has_stretch(wish))) { return none }
+
+  var draft = Draft { show, answers, outcomes: List.filled(answers.size, Outcome.waiting) }
+  draft.advance(overdue_count)
+  if draft.outcomes == outcomes { draft } else { none }
 }
 
 fn choose(show: Show, answer: Answer, taken: [Stretch]) -> Spot? {

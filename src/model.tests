@@ -90,6 +90,7 @@ test "the plan is that of strict turn order" (gap: Gap, promises: [Wish?; 6], st
   }
 
   for step in steps {
+    expect Draft.restore(draft.saved())?.saved() == draft.saved()
     (turn, answer) = match step {
       :wish(turn, first, second, is_final) => {
         wishes = [some(first), second].filter_map(wish => wish?.stretch())

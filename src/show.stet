@@ -17,6 +17,20 @@ fn is_name(text: Str) -> Bool {
 
 pub data Wall { name: Name, length: Cm, height: Cm } where length > 0 and height > 0
 
+pub Wall is Shown {
+  fn text(self) -> Text { "{@name}:{@length}x{@height}" }
+}
+
+pub Wall is FromText {
+  misfit = "has to be NAME:LENGTHxHEIGHT in whole centimetres, such as north:600x300"
+
+  fn read(text: Str) -> Wall? {
+    (name, size) = text.cut(':')
+    (length, height) = try space.parse_pair(try size, 'x')
+    if length > 0 and height > 0 { Wall { name: try Name.of(name), length, height } } else { none }
+  }
+}
+
 // Every turn is kept in the folder from the start, so a slip of the finger mustn't make billions.
 pub type Rounds = Int where 1 <= it <= 1000
 

@@ -38,3 +38,6 @@ test "mistakes in a setup are named" {
   expect Show { ..show, turn_time: 1h * 100_000_000 }.mistake(hour(0))
     == "the last deadline is after the year 9999"
 }
+
+expect Wall.read("by the door:600x300") == Wall { name: "by the door", length: 600, height: 300 }
+expect Wall.read(each("north", "600x300", ":600x300", "north:600", "north:0x300")) is none

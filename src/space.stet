@@ -6,6 +6,27 @@ pub type Cm = Int where 0 <= it <= 1_000_000_000
 
 pub data Canvas { width: Cm, height: Cm } where width > 0 and height > 0
 
+pub Canvas is Shown {
+  fn text(self) -> Text { "{@width}x{@height}" }
+}
+
+pub Canvas is FromText {
+  misfit = "has to be WIDTHxHEIGHT in whole centimetres, such as 120x80"
+
+  fn read(text: Str) -> Canvas? {
+    (width, height) = try parse_pair(text, 'x')
+    if width > 0 and height > 0 { Canvas { width, height } } else { none }
+  }
+}
+
+// Reads two lengths with an ASCII separator between them.
+pub fn parse_pair(text: Str, separator: u8) -> (Cm, Cm)? {
+  require separator < 128
+
+  (first, second) = text.cut(separator)
+  (try Cm.of(try first.parse_digits(10)), try Cm.of(try (try second).parse_digits(10)))
+}
+
 // Part of a wall, from floor to ceiling. `wall` is the wall's position in the show's list.
 pub data Stretch { wall: Size, left: Cm, right: Cm, height: Cm }
 

@@ -35,3 +35,8 @@ test "the first choice with room wins" {
     == Spot { rank: 1, place: stretch(300, 400, wall: 1) }
   expect best_spot(canvas, [], [], 10) is none
 }
+
+expect Canvas.read("120x80") == Canvas { width: 120, height: 80 }
+
+expect Canvas.read(each("", "120", "x80", "0x80", "-1x80", "1.5x2", "1x2x3", "1x1000000001"))
+  is none
