@@ -239,6 +239,23 @@ pub fn Draft.catch_up(edit self, now: Moment) {
   @advance(max(@overdue_count, @show.overdue_count(now)))
 }
 
+pub table HoldUp | words: Str {
+  wishes         | "wishes"
+  canvas         | "a canvas size"
+  room           | "a wish or a size that has room"
+  earlier_turn   | "an earlier turn"
+}
+
+// Says why a waiting turn can't be used yet.
+pub fn Draft.hold_up(self, turn: Size) -> HoldUp {
+  answer = @answers[turn]
+  if answer.wishes.is_empty() { return :wishes }
+  if answer.canvas is none { return :canvas }
+
+  taken = @outcomes[..turn].filter_map(outcome => outcome.place())
+  if is_as_wished(choose(@show, answer, taken), answer) { :earlier_turn } else { :room }
+}
+
 pub type Refusal = turn_is_used | wishes_are_final | off_the_wall | canvas_too_large
 
 // Final wishes can be given up altogether, but not changed.

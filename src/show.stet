@@ -34,8 +34,6 @@ pub Wall is FromText {
 // Every turn is kept in the folder from the start, so a slip of the finger mustn't make billions.
 pub type Rounds = Int where 1 <= it <= 1000
 
-pub type TurnTime = time.Seconds where it >= 0s, "can't be negative"
-
 pub data Show {
   walls: List<Wall>,     // in the order that the fallback tries them
   painters: List<Name>,  // in the order of the first round
@@ -43,8 +41,8 @@ pub data Show {
   gap: Cm,
   standard_canvas: Canvas,  // what the fallback hangs for a painter who gave no size
   first_deadline: Moment,
-  turn_time: TurnTime,  // from one turn's deadline to the next
-} where painters.size > 0
+  turn_time: time.Seconds,  // from one turn's deadline to the next
+} where painters.size > 0 and turn_time >= 0s
 
 pub fn Show.turn_count(self) -> Size { @painters.size * @rounds }
 

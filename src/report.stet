@@ -1,0 +1,63 @@
+// Everything that the painters read.
+import unicode
+import zone { Zone }
+import ./draft { Draft }
+import ./show { Show }
+import ./space { Stretch }
+
+fn time_text(moment: Moment, local: Zone) -> Text { local.format("%Y-%m-%d %H:%M:%S %Z", moment) }
+
+// This is the form that a wish is typed in.
+fn stretch_text(show: Show, stretch: Stretch) -> Text {
+  "{show.walls[stretch.wall].name}:{stretch.left}-{stretch.right}"
+}
+
+pub fn turn_name(show: Show, turn: Size) -> Text {
+  "{show.painters[show.painter_of(turn)]}, round {show.round_of(turn)}"
+}
+
+// Says what became of a turn, or what it's waiting for.
+pub fn turn_state(draft: Draft, turn: Size) -> Text {
+  answer = draft.answers[turn]
+  match draft.outcomes[turn] {
+    :waiting => waiting_state(draft, turn)
+    :used(none) => if answer.is_pass() { "passed" } else { "no room by the deadline" }
+    :used(some(spot)) => {
+      how = if spot.rank < answer.wishes.size { "wish {spot.rank + 1}" } else { "first free space" }
+      size = if answer.canvas is none { ", standard canvas" } else { "" }
+      "hangs at {stretch_text(draft.show, spot.place)} ({how}{size})"
+    }
+  }
+}
+
+fn waiting_state(draft: Draft, turn: Size) -> Text {
+  answer = draft.answers[turn]
+  var state = "waiting for {draft.hold_up(turn).words}"
+  if answer.canvas is some(canvas) { state.add("; canvas {canvas}") }
+  if not answer.wishes.is_empty() {
+    state.add(if answer.is_final { "; final wishes " } else { "; wishes " })
+    state.add(answer.wishes.map(wish => stretch_text(draft.show, wish)).join(" "))
+  }
+
+  state
+}
+
+pub fn status(draft: Draft, local: Zone) -> Text {
+  show = draft.show
+  var rows: List<List<Text>> = [["Round", "Painter", "Deadline", "State"]]
+  for turn in 0..draft.outcomes.size {
+    rows.push([
+      "{show.round_of(turn)}",
+      show.painters[show.painter_of(turn)],
+      time_text(show.deadline(turn), local),
+      turn_state(draft, turn),
+    ])
+  }
+
+  heading = """
+    Walls: {show.walls.map(wall => "{wall}").join(", ")}. Gap: {show.gap}. All in centimetres.
+    At its deadline, a turn gets its first wish that has room, or else the first free space.
+    Final wishes get no other space. A turn with no size gets the standard canvas, {show.standard_canvas}.
+    """
+  "{heading}\n\n{unicode.format_table(rows, [])}"
+}
