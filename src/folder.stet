@@ -3,6 +3,7 @@
 import io
 import json
 import ./draft { Draft, Saved }
+import ./request { Request }
 import ./show { Show }
 
 const file_name = "turns.json"
@@ -20,13 +21,31 @@ pub fn create(path: Path, take show: Show) -> Draft {
   fresh
 }
 
-// Advances the turns as far as they can go. What it returns is already safe on the disk.
-pub fn visit(path: Path) -> Draft {
+// Advances the turns as far as they can go, and submits the request if there is one. What it
+// returns is already safe on the disk, and so is any fallback that a refusal speaks of.
+pub fn visit(path: Path, request: Request? = none) -> Draft {
+  // A time from before the wait for the lock could be from before a deadline that has since passed.
+  claim before Clock.now() { io.Folder.lock returned _ }
+  claim before load(_) { io.Folder.lock returned _ }
+  claim before save(_, _, next) {
+    last load returned loaded and draft.keeps_used_turns(loaded, next)
+  }
+
+  claim if succeeds { save(current: result) returned _ }
+
   folder = io.Folder.open_to_edit(path)
   _lock = folder.lock()
   was = load(folder)
   var current = copy was
-  current.catch_up(Clock.now())
+  now = Clock.now()
+  current.catch_up(now)
+  if request is some(asked) {
+    asked.submit(edit current, now) catch refused {
+      save(folder, was, current)
+      fail refused
+    }
+  }
+
   save(folder, was, current)
   current
 }

@@ -8,6 +8,7 @@ import zone
 import ./draft
 import ./folder
 import ./report
+import ./request { Refused, Request, Wish }
 import ./show { Name, Rounds, Show, Wall }
 import ./space { Canvas, Cm }
 
@@ -16,7 +17,11 @@ data Options { folder: cli.File, command: Command }
 
 type Command =
   | init(Setup)  // start a show in the folder
-  | status       // list the turns, and what each got or is waiting for
+  // rank stretches, best first, each WALL or WALL:LEFT-RIGHT
+  | wish(painter: Text, round: Int, stretches: Wishes, WishOptions)
+  | canvas(painter: Text, round: Int, size: Canvas)  // give the canvas's size, as WIDTHxHEIGHT
+  | pass(painter: Text, round: Int)  // give up a turn
+  | status  // list the turns, and what each got or is waiting for
 
 data Setup {
   walls: Walls,             // a wall, in the order that the fallback should try them
@@ -28,6 +33,12 @@ data Setup {
   turn_time: TurnTime,      // the time from each deadline to the next, such as 24h
 }
 
+data WishOptions {
+  is_final: Bool,   // promise to hang here or nowhere, so that later turns needn't wait
+  canvas: Canvas?,  // the canvas's size
+}
+
+type Wishes = List<Wish> where it.size > 0
 type TurnTime = Duration where it >= 0s, "can't be negative"
 type Walls = List<Wall> where it.size > 0, "is needed"
 type Painters = List<Name> where it.size > 0, "is needed"
@@ -40,6 +51,8 @@ Setup is cli.Cli {
   gap as "--gap CM"
   standard_canvas as "--standard-canvas WIDTHxHEIGHT"
 }
+
+WishOptions is cli.Cli { is_final as "--final", canvas as "--canvas WIDTHxHEIGHT" }
 
 const exit_refused: u8 = 1
 const exit_usage: u8 = 2
@@ -54,6 +67,11 @@ fn start_show(path: Path, take setup: Setup) -> draft.Draft {
   folder.create(path, show)
 }
 
+fn answer(path: Path, request: Request) {
+  current = folder.visit(path, request)
+  io.write_stdout(report.turn_line(current, request.turn(current.show)))
+}
+
 // Nothing is printed while the folder is locked, so a slow reader can't hold up other painters.
 fn run(path: Path, take command: Command) {
   match take command {
@@ -61,6 +79,13 @@ fn run(path: Path, take command: Command) {
       local = zone.local(system.time_zone())
       io.write_stdout(report.status(start_show(path, setup), local))
     }
+    :wish(painter, round, wishes, options) => answer(path, Request {
+      painter,
+      round,
+      change: :wishes(wishes, options.is_final, options.canvas),
+    })
+    :canvas(painter, round, size) => answer(path, Request { painter, round, change: :canvas(size) })
+    :pass(painter, round) => answer(path, Request { painter, round, change: :pass })
     :status => io.write_stdout(report.status(folder.visit(path), zone.local(system.time_zone())))
   }
 }
@@ -74,6 +99,7 @@ fn main() -> u8 {
   name = options.folder.text()
   run(options.folder.path(), options.command) catch e {
     return match e {
+      Refused(refused) => complain(exit_refused, "refused: {refused.reason}")
       BadSetup(setup) => complain(exit_usage, setup.reason)
       zone.UnknownZone(unknown) => complain(exit_usage, "{unknown}")
       folder.Problem(:show_exists) => complain(exit_refused, "{name} already has a show")

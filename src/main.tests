@@ -1,7 +1,8 @@
 // These tests run the real main on a simulated machine.
 import time
 import server/scenarios {
-  CommandResult, check_all_or_nothing, check_concurrent, checkpoint, move_clock, run_command, wait,
+  CommandResult, check_all_or_nothing, check_concurrent, checkpoint, move_clock, read_file,
+  run_command, wait,
 }
 
 const noon = time.parse("2030-05-01T12:00:00Z") else panic("it's a valid time")
@@ -74,5 +75,83 @@ test "whatever fails, the fallback is applied once" with scenarios {
   with_show(() => {
     wait(90m)
     check_all_or_nothing("show status")
+  })
+}
+
+fn expect_reply(command: Str, reply: Str) {
+  expect run_command("show {command}") == CommandResult { stdout: "{reply}\n" }
+}
+
+fn expect_refusal(command: Str, reason: Str) {
+  expect run_command("show {command}") == complaint(1, "refused: {reason}")
+}
+
+test "wishes and sizes can come separately, and in any order" with scenarios {
+  with_show(() => {
+    expect_reply("canvas bob 1 120x80", "Bob, round 1: waiting for wishes; canvas 120x80")
+    expect_reply(
+      "wish Bob 1 north:0-150 south",
+      "Bob, round 1: waiting for an earlier turn; canvas 120x80; wishes north:0-150 south:0-300",
+    )
+    expect_reply("wish Ann 1 NORTH", "Ann, round 1: waiting for a canvas size; wishes north:0-400")
+    expect_reply("canvas Ann 1 100x90", "Ann, round 1: hangs at north:0-100 (wish 1)")
+    expect run_command("show status").stdout.contains("hangs at south:0-120 (wish 2)")
+    expect_reply(
+      "wish Bob 2 south --canvas 171x10",
+      "Bob, round 2: waiting for a wish or a size that has room; canvas 171x10; wishes south:0-300",
+    )
+    expect_reply("canvas Bob 2 170x10", "Bob, round 2: hangs at south:130-300 (wish 1)")
+    expect_reply("pass Ann 2", "Ann, round 2: passed")
+  })
+}
+
+test "final wishes let a later turn finish early, and then can't change" with scenarios {
+  with_show(() => {
+    for _ in 0..2 {
+      expect_reply(
+        "wish Ann 1 north --final",
+        "Ann, round 1: waiting for a canvas size; final wishes north:0-400",
+      )
+    }
+
+    expect_reply("wish Bob 1 south --canvas 90x60", "Bob, round 1: hangs at south:0-90 (wish 1)")
+    expect_refusal(
+      "wish Ann 1 south --final",
+      "Ann, round 1: the wishes are final; you can still give a canvas size, or pass",
+    )
+  })
+}
+
+test "a refused answer changes nothing" with scenarios {
+  with_show(() => {
+    before = read_file("show/turns.json")
+    expect_refusal("pass Cy 1", "there's no painter called Cy")
+    expect_refusal("pass Ann 0", "there's no round 0; the last is 2")
+    expect_refusal("pass Ann 3", "there's no round 3; the last is 2")
+    expect_refusal("wish Ann 1 north east", "there's no wall called east")
+    expect_refusal("wish Ann 1 south:0-301", "Ann, round 1: a wish runs past the end of its wall")
+    expect_refusal("canvas Ann 1 401x1", "Ann, round 1: the canvas doesn't fit on any wall")
+    for command in [
+      "wish Ann 1 --final",
+      "wish Ann 1 north:9-9",
+      "wish Ann north",
+      "canvas Ann 1 0x1",
+    ] {
+      expect run_command("show {command}").exit_code == 2
+    }
+
+    expect read_file("show/turns.json") == before
+  })
+}
+
+test "a late answer is refused, even after the clock is set back" with scenarios {
+  with_show(() => {
+    for clock in [noon + 1h, noon] {
+      set_clock(clock)
+      expect_refusal(
+        "wish Ann 1 south --canvas 90x60",
+        "Ann, round 1: the turn is already used: hangs at north:0-50 (first free space, standard canvas)",
+      )
+    }
   })
 }

@@ -30,6 +30,10 @@ pub fn turn_state(draft: Draft, turn: Size) -> Text {
   }
 }
 
+pub fn turn_line(draft: Draft, turn: Size) -> Text {
+  "{turn_name(draft.show, turn)}: {turn_state(draft, turn)}\n"
+}
+
 fn waiting_state(draft: Draft, turn: Size) -> Text {
   answer = draft.answers[turn]
   var state = "waiting for {draft.hold_up(turn).words}"
