@@ -1,8 +1,10 @@
 // These tests run the real main on a simulated machine.
+import sim
+import tasks
 import time
 import server/scenarios {
-  CommandResult, check_all_or_nothing, check_concurrent, checkpoint, move_clock, read_file,
-  run_command, wait,
+  CommandResult, check_all_or_nothing, check_concurrent, checkpoint, move_clock, power_loss,
+  read_file, run_command, wait,
 }
 
 const noon = time.parse("2030-05-01T12:00:00Z") else panic("it's a valid time")
@@ -153,5 +155,71 @@ test "a late answer is refused, even after the clock is set back" with scenarios
         "Ann, round 1: the turn is already used: hangs at north:0-50 (first free space, standard canvas)",
       )
     }
+  })
+}
+
+table Concurrent | arguments: Str {
+  ann_north      | "show wish Ann 1 north --canvas 100x80"
+  ann_final      | "show wish Ann 1 south --final"
+  ann_canvas     | "show canvas Ann 1 70x50"
+  ann_pass       | "show pass Ann 1"
+  bob_north      | "show wish Bob 1 north --canvas 90x60"
+  status         | "show status"
+}
+
+test "two commands at once act as if one ran after the other" with scenarios {
+  first = each(Concurrent.all)
+  second = each(Concurrent.all)
+  with_show(() => check_concurrent(first.arguments, second.arguments, reads: ["show status"]))
+}
+
+test "whatever fails, an answer and the turns that it frees are saved together" with scenarios {
+  with_show(() => {
+    expect run_command(Concurrent.bob_north.arguments).exit_code == 0
+    check_all_or_nothing(Concurrent.ann_north.arguments)
+  })
+}
+
+// The simulation pauses each command at its file operations, some until after the deadline.
+test "of two answers and the fallback, exactly one gets the turn, and all are told so"
+    with scenarios {
+  with_show(() => {
+    set_clock(noon + 1h - 2s)
+    commands = [
+      "show wish Ann 1 south --canvas 90x60",
+      "show wish Ann 1 north:200-400 --canvas 90x60",
+      "show status",
+    ]
+    results = simulate(only: [], () => {
+      sim.set_max_delay(2s)
+      tasks.map_index(commands.size, index => {
+        _ = tasks.sleep(1s * Sim.below(4))
+        run_command(commands[index])
+      })
+    })
+
+    outcome = match (results[0].exit_code, results[1].exit_code) {
+      (0, 1) => "hangs at south:0-90 (wish 1)"
+      (1, 0) => "hangs at north:200-290 (wish 1)"
+      (1, 1) => "hangs at north:0-50 (first free space, standard canvas)"
+      else => panic("the answers ended with {results}")
+    }
+
+    for reply in results[..2] { expect (reply.stdout + reply.stderr).contains(outcome) }
+    expect results[2].exit_code == 0
+    expect results[2].stdout.contains(outcome) or not results[2].stdout.contains("hangs")
+
+    wait(1m)
+    status = run_command("show status").stdout
+    expect status.contains(outcome) and status.count("hangs") == 1
+  })
+}
+
+test "what status has shown survives a power cut, even if its writer was killed" with scenarios {
+  with_show(() => {
+    _ = simulate(only: [:crash], () => run_command(Concurrent.ann_north.arguments))
+    shown = run_command("show status")
+    power_loss()
+    expect shown.exit_code == 0 and run_command("show status") == shown
   })
 }
