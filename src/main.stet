@@ -22,6 +22,7 @@ type Command =
   | canvas(painter: Text, round: Int, size: Canvas)  // give the canvas's size, as WIDTHxHEIGHT
   | pass(painter: Text, round: Int)  // give up a turn
   | status  // list the turns, and what each got or is waiting for
+  | plan  // print the hanging plan
 
 data Setup {
   walls: Walls,             // a wall, in the order that the fallback should try them
@@ -86,6 +87,7 @@ fn run(path: Path, take command: Command) {
     })
     :canvas(painter, round, size) => answer(path, Request { painter, round, change: :canvas(size) })
     :pass(painter, round) => answer(path, Request { painter, round, change: :pass })
+    :plan => io.write_stdout(report.plan(folder.visit(path)))
     :status => io.write_stdout(report.status(folder.visit(path), zone.local(system.time_zone())))
   }
 }

@@ -223,3 +223,44 @@ test "what status has shown survives a power cut, even if its writer was killed"
     expect shown.exit_code == 0 and run_command("show status") == shown
   })
 }
+
+test "the plan lists each wall from left to right" with scenarios {
+  with_show(() => {
+    expect run_command("show wish Ann 1 north:200-400 --canvas 200x90").exit_code == 0
+    expect_reply(
+      "plan",
+      """
+        Hanging plan so far, with 3 turns still waiting.
+
+        north, 400x250
+            0-190  free
+          200-400  200x90  Ann, round 1
+
+        south, 300x200
+          0-300  free
+        """,
+    )
+
+    expect run_command("show pass Bob 1").exit_code == 0
+    expect run_command("show wish Bob 2 north:300-400 --final").exit_code == 0
+    wait(4h)
+    expect_reply(
+      "plan",
+      """
+        Final hanging plan, in centimetres from each wall's left end.
+
+        north, 400x250
+             0-50  50x40   Ann, round 2
+           60-190  free
+          200-400  200x90  Ann, round 1
+
+        south, 300x200
+          0-300  free
+
+        Not hung
+          Bob, round 1: passed
+          Bob, round 2: no room by the deadline
+        """,
+    )
+  })
+}

@@ -65,3 +65,49 @@ pub fn status(draft: Draft, local: Zone) -> Text {
     """
   "{heading}\n\n{unicode.format_table(rows, [])}"
 }
+
+// Lists each wall's canvases from left to right, and then the turns that hung nothing.
+pub fn plan(draft: Draft) -> Text {
+  waiting = draft.outcomes.count(outcome => outcome is :waiting)
+  var text = if waiting == 0 {
+    "Final hanging plan, in centimetres from each wall's left end.\n"
+  } else {
+    "Hanging plan so far, with {waiting.with_noun("turn", "turns")} still waiting.\n"
+  }
+
+  for position, wall in draft.show.walls {
+    text.add("\n{wall.name}, {wall.length}x{wall.height}\n")
+    text.add(unicode.format_table(wall_rows(draft, position), [:left, :right]))
+  }
+
+  var left_out = ""
+  for turn, outcome in draft.outcomes {
+    if outcome is :used(none) { left_out.add("  {turn_line(draft, turn)}") }
+  }
+
+  if left_out.is_empty() { text } else { "{text}\nNot hung\n{left_out}" }
+}
+
+// A free stretch leaves out the gaps at its ends, so a canvas of its whole width fits in it.
+fn wall_rows(draft: Draft, wall: Size) -> List<List<Text>> {
+  var hung = List<(Stretch, Size)>()
+  for turn, outcome in draft.outcomes {
+    if outcome.place() is some(place) and place.wall == wall { hung.push((place, turn)) }
+  }
+
+  hung.sort_by(((place, _)) => place.left)
+  var rows = List<List<Text>>(), free_from = 0
+  for (place, turn) in hung {
+    add_free_row(edit rows, free_from, place.left - draft.show.gap)
+    size = "{place.right - place.left}x{place.height}"
+    rows.push(["", "{place.left}-{place.right}", size, turn_name(draft.show, turn)])
+    free_from = place.right + draft.show.gap
+  }
+
+  add_free_row(edit rows, free_from, draft.show.walls[wall].length)
+  rows
+}
+
+fn add_free_row(edit rows: List<List<Text>>, left: Int, right: Int) {
+  if left < right { rows.push(["", "{left}-{right}", "free"]) }
+}
