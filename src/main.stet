@@ -11,6 +11,7 @@ import ./report
 import ./request { Refused, Request, Wish }
 import ./show { Name, Rounds, Show, Wall }
 import ./space { Canvas, Cm }
+import ./watch
 
 // Lets painters choose wall space in turn. Lengths are in whole centimetres.
 data Options { folder: cli.File, command: Command }
@@ -23,6 +24,7 @@ type Command =
   | pass(painter: Text, round: Int)  // give up a turn
   | status  // list the turns, and what each got or is waiting for
   | plan  // print the hanging plan
+  | watch  // print each turn as it's used, until the plan is final
 
 data Setup {
   walls: Walls,             // a wall, in the order that the fallback should try them
@@ -88,6 +90,7 @@ fn run(path: Path, take command: Command) {
     :canvas(painter, round, size) => answer(path, Request { painter, round, change: :canvas(size) })
     :pass(painter, round) => answer(path, Request { painter, round, change: :pass })
     :plan => io.write_stdout(report.plan(folder.visit(path)))
+    :watch => watch.follow(path)
     :status => io.write_stdout(report.status(folder.visit(path), zone.local(system.time_zone())))
   }
 }

@@ -4,7 +4,7 @@ import tasks
 import time
 import server/scenarios {
   CommandResult, check_all_or_nothing, check_concurrent, checkpoint, move_clock, power_loss,
-  read_file, run_command, wait,
+  read_file, run_command, start_command, wait,
 }
 
 const noon = time.parse("2030-05-01T12:00:00Z") else panic("it's a valid time")
@@ -262,5 +262,25 @@ test "the plan lists each wall from left to right" with scenarios {
           Bob, round 2: no room by the deadline
         """,
     )
+  })
+}
+
+test "watch reports answers as they come, and applies each deadline itself" with scenarios {
+  with_show(() => {
+    watcher = start_command("show watch")
+    wait(1m)
+    expect run_command("show wish Ann 1 south --canvas 90x60").exit_code == 0
+    wait(1s)
+    first = "Ann, round 1: hangs at south:0-90 (wish 1)\n"
+    expect watcher.stdout() == first
+
+    expect run_command("show pass Ann 2").exit_code == 0
+    expect watcher.wait_for_exit(3h) == 0
+    expect watcher.stdout() == first + """
+      Ann, round 2: passed
+      Bob, round 1: hangs at north:0-50 (first free space, standard canvas)
+      Bob, round 2: hangs at north:60-110 (first free space, standard canvas)
+
+      """
   })
 }
