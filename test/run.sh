@@ -29,3 +29,35 @@ expect_text out '2999-05-02 01:00:00 JST'
 
 expect_exit 3 . status
 expect_text err 'has no show'
+
+# A save keeps the file writable by the group, whatever the painter's umask is.
+(umask 077; expect_exit 0 show canvas Ann 1 100x80)
+test "$(stat -c %a show/turns.json)" = 664
+
+# The first deadline is decades away, so only a change in the folder can wake the watcher.
+timeout 60 "$PROGRAM" show watch > watched &
+watcher=$!
+expect_exit 0 show pass Bob 1
+until grep -q passed watched; do kill -0 $watcher; sleep 0.1; done
+
+# Of many answers for one turn, exactly one is accepted.
+answerers=
+for left in $(seq 0 10 290); do
+  "$PROGRAM" show wish Ann 1 "north:$left-400" >> accepted 2>> refused &
+  answerers="$answerers $!"
+done
+for answerer in $answerers; do wait "$answerer" || test $? = 1; done
+test "$(wc -l < accepted)" = 1
+test "$(grep -cF "$(cut -d ' ' -f 4- accepted)" refused)" = 29
+wait $watcher
+expect_text watched "$(cat accepted)"
+
+# An answer that starts in time, but gets the lock after the deadline, is late.
+deadline=$(($(date +%s) + 5))
+expect_exit 0 late init --wall north:400x250 --painter Ann --gap 10 --standard-canvas 50x40 \
+  --first-deadline "$(date -u -d "@$deadline" +%FT%TZ)" --turn-time 0s
+flock late sh -c "touch locked; until [ \$(date +%s) -ge $deadline ]; do sleep 0.1; done" &
+until [ -e locked ]; do sleep 0.1; done
+expect_exit 1 late wish Ann 1 north:200-400 --canvas 90x60
+expect_text err 'already used: hangs at north:0-50'
+wait
