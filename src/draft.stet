@@ -45,7 +45,7 @@ spec fn is_on_wall(stretch: Stretch, show: Show) -> Bool {
     and stretch.height <= show.walls[stretch.wall].height
 }
 
-spec fn keeps_final_wishes(was: Draft, now: Draft) -> Bool {
+pub spec fn keeps_final_wishes(was: Draft, now: Draft) -> Bool {
   every turn, answer in was.answers {
     if answer.is_final {
       now.answers[turn].is_final
@@ -228,13 +228,18 @@ proof fn using_keeps_turn_order(
   claim follows_turn_order(show, answers, outcomes.with_item_at(turn, :used(found)))
 }
 
+// A turn becomes overdue when its deadline comes, and in no other way.
+spec fn counts_overdue_turns(was: Draft, next: Draft, now: Moment) -> Bool {
+  every turn in 0..next.answers.size {
+    (turn < next.overdue_count) == (turn < was.overdue_count or next.show.deadline(turn) <= now)
+  }
+}
+
 // Gives the fallback to each turn whose deadline has come. A clock that goes back reopens nothing.
 pub fn Draft.catch_up(edit self, now: Moment) {
   claim @answers == old @answers
   claim @has_gone_as_far_as_it_can()
-  claim every turn in 0..@answers.size {
-    (turn < @overdue_count) == (turn < old @overdue_count or @show.deadline(turn) <= now)
-  }
+  claim counts_overdue_turns(old self, self, now)
 
   @advance(max(@overdue_count, @show.overdue_count(now)))
 }
@@ -284,6 +289,7 @@ pub fn Draft.accept(edit self, turn: Size, take answer: Answer, now: Moment) {
   claim if succeeds { @answers == (old @answers).with_item_at(turn, old answer) }
   claim if fails { @answers == old @answers }
   claim if fails :turn_is_used { @outcomes[turn] is not :waiting }
+  claim counts_overdue_turns(old self, self, now)
   claim @has_gone_as_far_as_it_can()
 
   @catch_up(now)

@@ -31,6 +31,10 @@ pub fn visit(path: Path, request: Request? = none) -> Draft {
     last load returned loaded and draft.keeps_used_turns(loaded, next)
   }
 
+  claim before save(_, _, next) {
+    last load returned loaded and draft.keeps_final_wishes(loaded, next)
+  }
+
   claim if succeeds { save(current: result) returned _ }
 
   folder = io.Folder.open_to_edit(path)

@@ -13,6 +13,8 @@ import ./show { Name, Rounds, Show, Wall }
 import ./space { Canvas, Cm }
 import ./watch
 
+claim never uses files except [files.read, folder.create, folder.visit]
+
 // Lets painters choose wall space in turn. Lengths are in whole centimetres.
 data Options { folder: cli.File, command: Command }
 
