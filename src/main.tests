@@ -73,6 +73,10 @@ test "of two inits at once, one wins" with scenarios {
   at_noon(() => check_concurrent(init, init + " --painter Cy"))
 }
 
+test "whatever fails, a show is started whole or not at all" with scenarios {
+  at_noon(() => check_all_or_nothing(init))
+}
+
 test "whatever fails, the fallback is applied once" with scenarios {
   with_show(() => {
     wait(90m)
