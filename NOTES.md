@@ -27,4 +27,8 @@
 - An answer counts by the time at which it gets the folder's lock. At the deadline itself, it's late.
 - A clock that's set back reopens nothing. One that's set forward closes turns for good.
 - A wish that's too small for the canvas is accepted, since the size may still change.
-- Names are matched without regard to case.
+- A canvas that fits on no wall at all is refused, as is a first deadline that has already passed.
+- New wishes replace the old ones, and keep the canvas size unless they give another.
+- A refused answer still advances the turns. A bad command line or a second `init` doesn't.
+- Names are matched without regard to case, and can't hold a colon or start with a dash.
+- Deadlines are shown in the reader's own time zone.
