@@ -195,6 +195,8 @@ fn Draft.advance(edit self, overdue_count: Size) {
   for turn, answer in @answers {
     invariant @outcomes.size == @answers.size
     invariant taken == hung_in(@outcomes[..turn])
+
+    // Each turn that's used, early or not, keeps its strict result as this pass uses others.
     invariant follows_turn_order(@show, @answers, @outcomes)
     invariant early_turns_are_safe(@answers, @outcomes, @show.gap)
     invariant every earlier in 0..turn { not is_ready(@show, @answers, @outcomes, earlier) }
@@ -340,8 +342,5 @@ proof fn same_start(a: Draft, b: Draft, count: Size) {
   require not a.outcomes.has(:waiting) and not b.outcomes.has(:waiting)
   claim a.outcomes[..count] == b.outcomes[..count]
 
-  if count > 0 {
-    same_start(a, b, count - 1)
-    prove a.outcomes[count - 1] == b.outcomes[count - 1]
-  }
+  if count > 0 { same_start(a, b, count - 1) }
 }

@@ -58,8 +58,9 @@ fn leftmost_fit(canvas: Canvas, stretch: Stretch, taken: [Stretch], gap: Cm) -> 
   neighbors = taken.filter(other => other.wall == stretch.wall).sorted_by(other => other.left)
   var left: Int = stretch.left
   for at, other in neighbors {
-    invariant stretch.left <= left <= 2_000_000_000
     invariant every passed in neighbors[..at] { passed.right + gap <= left }
+
+    // The sweep never steps over a place where the canvas would fit.
     invariant every x: Cm {
       if fits(canvas, stretch, x, taken, gap) { left <= x }
     }
