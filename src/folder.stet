@@ -11,6 +11,8 @@ const file_name = "turns.json"
 pub type Problem = no_show | show_exists | damaged(Text)
 
 pub fn create(path: Path, take show: Show) -> Draft {
+  proved require show.has_distinct_names() and show.has_even_deadlines()
+
   folder = io.Folder.open_or_create(path)
   _lock = folder.lock()
   fresh = Draft.new(show)

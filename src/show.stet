@@ -65,6 +65,30 @@ pub fn Show.turn_of(self, painter: Size, round: Int) -> Size {
   (round - 1) * @painters.size + step
 }
 
+// The first round goes in the order that the painters were listed.
+pub proof fn first_round_is_as_listed(show: Show, turn: Size) {
+  require turn < show.painters.size
+  claim show.round_of(turn) == 1 and show.painter_of(turn) == turn
+}
+
+// Each round is the one before it, backwards: the turns that are equally far before and after the
+// end of a round belong to the same painter.
+pub proof fn order_reverses(show: Show, round: Rounds, earlier: Size, later: Size) {
+  spec end = round * show.painters.size
+
+  require end - show.painters.size <= earlier < end and later - end == end - 1 - earlier
+
+  claim show.round_of(earlier) == round and show.round_of(later) == round + 1
+  claim show.painter_of(earlier) == show.painter_of(later)
+}
+
+// Every turn is the one that its painter and round name, so nobody has two turns in a round.
+pub proof fn nobody_goes_twice(show: Show, turn: Size) {
+  require turn < show.turn_count()
+  claim 1 <= show.round_of(turn) <= show.rounds
+  claim show.turn_of(show.painter_of(turn), show.round_of(turn)) == turn
+}
+
 pub fn Show.deadline(self, turn: Size) -> Moment { @first_deadline + @turn_time * turn }
 
 // Returns how many turns have reached their deadline.
@@ -112,8 +136,32 @@ pub fn Show.find_wall(self, name: Str) -> Size? {
   @walls.find_where(wall => unicode.name_key(wall.name) == key)
 }
 
+spec fn are_distinct(names: [Name]) -> Bool {
+  every second, name in names {
+    every first in 0..second { unicode.name_key(names[first]) != unicode.name_key(name) }
+  }
+}
+
+// No name could mean two painters, or two walls.
+pub spec fn Show.has_distinct_names(self) -> Bool {
+  are_distinct(@painters) and are_distinct(@walls.map(wall => wall.name))
+}
+
+// This could be false, since a time that's too far off is clamped to the end of its range.
+pub spec fn Show.has_even_deadlines(self) -> Bool {
+  @deadline(0) == @first_deadline and every turn: Size {
+    if 0 < turn < @painters.size * @rounds { @deadline(turn) - @deadline(turn - 1) == @turn_time }
+  }
+}
+
 // Returns the reason, if a show shouldn't start like this.
 pub fn Show.mistake(self, now: Moment) -> Text? {
+  claim if result is none { @has_distinct_names() and @has_even_deadlines() }
+  claim (result is none)
+    == (@has_distinct_names() and @can_hold(@standard_canvas) and every turn in 0..@turn_count() {
+      now < @deadline(turn) and @deadline(turn).ms() <= time.max_millis
+    })
+
   if repeated(@painters) is some(name) { return "the painter {name} is listed twice" }
   if repeated(@walls.map(wall => wall.name)) is some(name) {
     return "the wall {name} is listed twice"
@@ -129,6 +177,8 @@ pub fn Show.mistake(self, now: Moment) -> Text? {
 }
 
 fn repeated(names: [Name]) -> Name? {
+  claim (result is none) == are_distinct(names)
+
   var seen = Set<Text>()
   for name in names {
     if not seen.add(unicode.name_key(name)) { return name }
