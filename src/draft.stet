@@ -29,11 +29,12 @@ pub type Draft {
   claim early_turns_are_safe(@answers, @outcomes, @show.gap)
   // No turn outlasts its deadline, and none gets the fallback before it.
   claim every turn in 0..@overdue_count { @outcomes[turn] is not :waiting }
-  claim every turn in @overdue_count..@outcomes.size {
-    if @outcomes[turn] is :used(found) { is_own_choice(found, @answers[turn]) }
-  }
+  claim gives_no_early_fallback(@answers, @outcomes, @overdue_count)
+  claim has_gone_as_far_as_it_can(@show, @answers, @outcomes)
   claim every answer in @answers {
-    every wish in answer.wishes { is_on_wall(wish, @show) }
+    every wish in answer.wishes {
+      is_on_wall(wish, @show) and wish.height == @show.walls[wish.wall].height
+    }
   }
   claim every method {
     keeps_used_turns(old self, self) and keeps_final_wishes(old self, self)
@@ -65,6 +66,12 @@ spec fn is_own_choice(found: Spot?, answer: Answer) -> Bool {
   match found {
     some(spot) => answer.canvas is not none and spot.rank < answer.wishes.size
     none => answer.is_final and answer.wishes.size == 0
+  }
+}
+
+spec fn gives_no_early_fallback(answers: [Answer], outcomes: [Outcome], overdue: Size) -> Bool {
+  answers.size == outcomes.size and every turn in overdue..outcomes.size {
+    if outcomes[turn] is :used(found) { is_own_choice(found, answers[turn]) }
   }
 }
 
@@ -116,8 +123,8 @@ spec fn is_ready(show: Show, answers: [Answer], outcomes: [Outcome], turn: Int) 
   }
 }
 
-pub spec fn Draft.has_gone_as_far_as_it_can(self) -> Bool {
-  every turn in 0..@outcomes.size { not is_ready(@show, @answers, @outcomes, turn) }
+spec fn has_gone_as_far_as_it_can(show: Show, answers: [Answer], outcomes: [Outcome]) -> Bool {
+  every turn in 0..outcomes.size { not is_ready(show, answers, outcomes, turn) }
 }
 
 pub fn Draft.new(take show: Show) -> Draft {
@@ -141,13 +148,25 @@ pub fn Draft.saved(self) -> Saved {
 pub fn Draft.restore(saved: Saved) -> Draft? {
   claim if result is some(draft) { draft.saved() == saved }
 
+  // Whatever can be saved is restored.
+  claim every draft: Draft {
+    if draft.saved() == saved { result == draft }
+  }
+
   Saved { show, answers, outcomes, overdue_count } = saved
   if answers.size != show.turn_count() or overdue_count > answers.size { return none }
   if not answers.all(answer => answer.wishes.all(wish => show.has_stretch(wish))) { return none }
 
-  var draft = Draft { show, answers, outcomes: List.filled(answers.size, Outcome.waiting) }
-  draft.advance(overdue_count)
-  if draft.outcomes == outcomes { draft } else { none }
+  var derived = List.filled(answers.size, Outcome.waiting)
+  advance(show, answers, edit derived, overdue_count)
+  restored = Draft { show, answers, outcomes: derived, overdue_count }
+  prove every draft: Draft {
+    if draft.saved() == saved { draft.outcomes == restored.outcomes }
+  } by {
+    timing_never_matters(draft, restored)
+  }
+
+  if restored.outcomes == outcomes { restored } else { none }
 }
 
 fn choose(show: Show, answer: Answer, taken: [Stretch]) -> Spot? {
@@ -185,33 +204,39 @@ fn is_certain(found: Spot?, turn: Size, answers: [Answer], outcomes: [Outcome], 
 
 // Uses every turn that can be used, given how many are overdue. One pass is enough, since no turn
 // waits for a later one.
-fn Draft.advance(edit self, overdue_count: Size) {
-  require @overdue_count <= overdue_count <= @answers.size
-  claim @answers == old @answers and @overdue_count == overdue_count
-  claim @has_gone_as_far_as_it_can()
+fn advance(show: Show, answers: [Answer], edit outcomes: List<Outcome>, overdue_count: Size) {
+  require overdue_count <= answers.size == outcomes.size
+  proved require follows_turn_order(show, answers, outcomes)
+  proved require early_turns_are_safe(answers, outcomes, show.gap)
+  proved require gives_no_early_fallback(answers, outcomes, overdue_count)
+  claim follows_turn_order(show, answers, outcomes)
+  claim early_turns_are_safe(answers, outcomes, show.gap)
+  claim gives_no_early_fallback(answers, outcomes, overdue_count)
+  claim has_gone_as_far_as_it_can(show, answers, outcomes)
+  claim every turn in 0..overdue_count { outcomes[turn] is not :waiting }
+  claim every turn, outcome in old outcomes { outcome is :waiting or outcomes[turn] == outcome }
 
-  @overdue_count = overdue_count
   var taken = List<Stretch>()
-  for turn, answer in @answers {
-    invariant @outcomes.size == @answers.size
-    invariant taken == hung_in(@outcomes[..turn])
+  for turn, answer in answers {
+    invariant outcomes.size == answers.size
+    invariant taken == hung_in(outcomes[..turn])
 
     // Each turn that's used, early or not, keeps its strict result as this pass uses others.
-    invariant follows_turn_order(@show, @answers, @outcomes)
-    invariant early_turns_are_safe(@answers, @outcomes, @show.gap)
-    invariant every earlier in 0..turn { not is_ready(@show, @answers, @outcomes, earlier) }
-    invariant every earlier in 0..min(turn, overdue_count) { @outcomes[earlier] is not :waiting }
+    invariant follows_turn_order(show, answers, outcomes)
+    invariant early_turns_are_safe(answers, outcomes, show.gap)
+    invariant every earlier in 0..turn { not is_ready(show, answers, outcomes, earlier) }
+    invariant every earlier in 0..min(turn, overdue_count) { outcomes[earlier] is not :waiting }
 
-    if @outcomes[turn] is :waiting {
-      found = choose(@show, answer, taken)
+    if outcomes[turn] is :waiting {
+      found = choose(show, answer, taken)
       is_due = turn < overdue_count or is_as_wished(found, answer)
-      if is_due and is_certain(found, turn, @answers, @outcomes, @show.gap) {
-        proof using_keeps_turn_order(@show, @answers, @outcomes, turn, found)
-        @outcomes[turn] = :used(found)
+      if is_due and is_certain(found, turn, answers, outcomes, show.gap) {
+        proof using_keeps_turn_order(show, answers, outcomes, turn, found)
+        outcomes[turn] = :used(found)
       }
     }
 
-    if @outcomes[turn].place() is some(place) { taken.push(place) }
+    if outcomes[turn].place() is some(place) { taken.push(place) }
   }
 }
 
@@ -240,10 +265,10 @@ spec fn counts_overdue_turns(was: Draft, next: Draft, now: Moment) -> Bool {
 // Gives the fallback to each turn whose deadline has come. A clock that goes back reopens nothing.
 pub fn Draft.catch_up(edit self, now: Moment) {
   claim @answers == old @answers
-  claim @has_gone_as_far_as_it_can()
   claim counts_overdue_turns(old self, self, now)
 
-  @advance(max(@overdue_count, @show.overdue_count(now)))
+  @overdue_count = max(@overdue_count, @show.overdue_count(now))
+  advance(@show, @answers, edit @outcomes, @overdue_count)
 }
 
 pub table HoldUp | words: Str {
@@ -292,12 +317,11 @@ pub fn Draft.accept(edit self, turn: Size, take answer: Answer, now: Moment) {
   claim if fails { @answers == old @answers }
   claim if fails :turn_is_used { @outcomes[turn] is not :waiting }
   claim counts_overdue_turns(old self, self, now)
-  claim @has_gone_as_far_as_it_can()
 
   @catch_up(now)
   if @refusal(turn, answer) is some(reason) { fail reason }
   @answers[turn] = answer
-  @advance(@overdue_count)
+  advance(@show, @answers, edit @outcomes, @overdue_count)
 }
 
 // No two canvases overlap, or come closer than the gap.
@@ -327,11 +351,12 @@ pub proof fn canvases_hang_where_they_may(draft: Draft, turn: Size, spot: Spot) 
   }
 }
 
-// The finished plan depends only on the accepted answers, and not on when they came or on which
-// turns finished early.
+// The turns depend only on the accepted answers and on which deadlines have come, and not on when
+// the answers came or on which turns finished early. A finished plan depends on the answers alone.
 pub proof fn timing_never_matters(a: Draft, b: Draft) {
   require a.show == b.show and a.answers == b.answers
-  require not a.outcomes.has(:waiting) and not b.outcomes.has(:waiting)
+  require a.overdue_count == b.overdue_count
+    or (not a.outcomes.has(:waiting) and not b.outcomes.has(:waiting))
   claim a.outcomes == b.outcomes
 
   same_start(a, b, a.outcomes.size)
@@ -339,8 +364,22 @@ pub proof fn timing_never_matters(a: Draft, b: Draft) {
 
 proof fn same_start(a: Draft, b: Draft, count: Size) {
   require a.show == b.show and a.answers == b.answers and count <= a.outcomes.size
-  require not a.outcomes.has(:waiting) and not b.outcomes.has(:waiting)
+  require a.overdue_count == b.overdue_count
+    or (not a.outcomes.has(:waiting) and not b.outcomes.has(:waiting))
   claim a.outcomes[..count] == b.outcomes[..count]
 
-  if count > 0 { same_start(a, b, count - 1) }
+  if count > 0 {
+    same_start(a, b, count - 1)
+    uses_the_same_turn(a, b, count - 1)
+    uses_the_same_turn(b, a, count - 1)
+  }
+}
+
+proof fn uses_the_same_turn(a: Draft, b: Draft, turn: Size) {
+  require a.show == b.show and a.answers == b.answers and turn < a.outcomes.size
+  require a.overdue_count == b.overdue_count or not b.outcomes.has(:waiting)
+  require a.outcomes[..turn] == b.outcomes[..turn]
+  claim a.outcomes[turn] is :waiting or b.outcomes[turn] == a.outcomes[turn]
+
+  prove not is_ready(b.show, b.answers, b.outcomes, turn)
 }

@@ -58,6 +58,15 @@ pub fn visit(path: Path, request: Request? = none) -> Draft {
 
 fn load(folder: io.Folder) -> Draft {
   bytes = folder.read(file_name) catch io.Error { reason: :missing, .. } { fail Problem.no_show }
+  decode(bytes)
+}
+
+// Whatever was saved is read back as it was, and is never refused as damaged.
+fn decode(bytes: [u8]) -> Draft {
+  claim every current: Draft {
+    if is_file_of(bytes, current) { succeeds and result == current }
+  }
+
   saved = json.decode_saved<Saved>(bytes) catch e { fail Problem.damaged("{e}") }
   Draft.restore(saved) else fail Problem.damaged("its turns don't follow from its answers")
 }
@@ -71,4 +80,13 @@ fn save(folder: io.Folder, was: Draft, current: Draft) {
   }
 }
 
-fn encode(current: Draft) -> Text { json.encode(current.saved()) + "\n" }
+// The bytes are the draft in JSON.
+spec fn is_file_of(bytes: [u8], current: Draft) -> Bool {
+  is_utf8(json.unmarked(bytes)) and json.means_as_saved(json.unmarked(bytes), current.saved())
+}
+
+fn encode(current: Draft) -> Text {
+  claim is_file_of(result, current)
+
+  json.encode(current.saved()) + "\n"
+}

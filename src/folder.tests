@@ -1,5 +1,8 @@
 import system { FakeDisk }
+import time
 import ./samples { hour, sample_show }
+import ./show { Wall }
+import ./space { Canvas }
 
 with Fs, Disk, FileInfo, FileControl = FakeDisk.new()
 
@@ -15,6 +18,22 @@ test "a visit saves the turns that it uses" {
   used = visit("show").outcomes[0]
   expect used is :used(some(_))
   expect load(io.Folder.open_to_read("show")).outcomes[0] == used
+}
+
+test "a show with odd names, times and lengths is read back as it was" {
+  show = Show {
+    walls: [Wall { name: `"1x2" \ é`, length: 1_000_000_000, height: 1_000_000_000 }],
+    painters: ["Zoë 🎨"],
+    rounds: 1,
+    gap: 1_000_000_000,
+    standard_canvas: Canvas { width: 1_000_000_000, height: 1 },
+    first_deadline: each(Clock.now() + 1h + 1us, Moment.from_ms(time.max_millis) + 999us),
+    turn_time: each(0s, 1us, 1us * ((1 << 60) - 1)),
+  }
+
+  expect show.mistake(Clock.now()) is none
+  started = create("show", show)
+  expect visit("show").saved() == started.saved()
 }
 
 test "a show is never started over another" {

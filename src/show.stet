@@ -15,6 +15,18 @@ fn is_name(text: Str) -> Bool {
     and not text.chars.any(c => c == ':' or c.is_unsafe_to_print())
 }
 
+proof fn name_has_no_colon(name: Name) {
+  claim not name.has(':')
+
+  if name.bytes.find(':') is some(at) {
+    utf8_chars_cut(name, at)
+    spec position = utf8_chars(name.bytes[..at]).size
+    prove utf8_chars(name)[position] == ':'
+    prove name.char_list().map(c => Int(u32(c)))[position] == ':'
+    prove name.char_list()[position] == ':'
+  }
+}
+
 pub data Wall { name: Name, length: Cm, height: Cm } where length > 0 and height > 0
 
 pub Wall is Shown {
@@ -24,7 +36,28 @@ pub Wall is Shown {
 pub Wall is FromText {
   misfit = "has to be NAME:LENGTHxHEIGHT in whole centimetres, such as north:600x300"
 
+  // A wall is saved as its text, and the proof that the file reads back needs that spelled out.
+  spec fn printed(self) -> List<u8> {
+    claim is_utf8(result)
+
+    @name.bytes + ":" + decimal(@length) + "x" + decimal(@height)
+  }
+
   fn read(text: Str) -> Wall? {
+    claim every wall: Wall {
+      if text == "{wall.name}:{wall.length}x{wall.height}" { result == wall }
+    }
+
+    prove every wall: Wall {
+      if text == "{wall.name}:{wall.length}x{wall.height}" {
+        text.cut(':') is (name, some(rest))
+          and name == wall.name
+          and rest.bytes == decimal(wall.length) + ['x'] + decimal(wall.height)
+      }
+    } by {
+      name_has_no_colon(wall.name)
+    }
+
     (name, size) = text.cut(':')
     (length, height) = try space.parse_pair(try size, 'x')
     if length > 0 and height > 0 { Wall { name: try Name.of(name), length, height } } else { none }

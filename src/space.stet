@@ -14,6 +14,10 @@ pub Canvas is FromText {
   misfit = "has to be WIDTHxHEIGHT in whole centimetres, such as 120x80"
 
   fn read(text: Str) -> Canvas? {
+    claim every canvas: Canvas {
+      if text == "{canvas.width}x{canvas.height}" { result == canvas }
+    }
+
     (width, height) = try parse_pair(text, 'x')
     if width > 0 and height > 0 { Canvas { width, height } } else { none }
   }
@@ -22,6 +26,13 @@ pub Canvas is FromText {
 // Reads two lengths with an ASCII separator between them.
 pub fn parse_pair(text: Str, separator: u8) -> (Cm, Cm)? {
   require separator < 128
+  claim every first: Cm {
+    every second: Cm {
+      if not separator.is_digit() and text.bytes == decimal(first) + [separator] + decimal(second) {
+        result == (first, second)
+      }
+    }
+  }
 
   (first, second) = text.cut(separator)
   (try Cm.of(try first.parse_digits(10)), try Cm.of(try (try second).parse_digits(10)))
