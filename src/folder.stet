@@ -1,24 +1,25 @@
 // The folder that the painters share. It holds one file, which is replaced whole, and only while
-// the folder is locked. The kernel drops the lock however a process ends, so it's never left stale.
+// the folder is locked.
 import io
 import json
 import ./draft { Draft, Saved }
+import ./locked { LockedFile }
 import ./request { Request }
 import ./show { Show }
-
-const file_name = "turns.json"
 
 pub type Problem = no_show | show_exists | damaged(Text)
 
 pub fn create(path: Path, take show: Show) -> Draft {
   proved require show.has_distinct_names() and show.has_even_deadlines()
-
-  folder = io.Folder.open_or_create(path)
-  _lock = folder.lock()
-  fresh = Draft.new(show)
-  folder.save_new(file_name, encode(fresh)) catch io.Error { reason: :exists, .. } {
-    fail Problem.show_exists
+  claim never uses files except [io.Folder.open_or_create, LockedFile.of, LockedFile.save_new]
+  claim if succeeds {
+    result.show == old show
+      and any LockedFile.save_new(_, bytes) returned _ { is_file_of(bytes, result) }
   }
+
+  file = LockedFile.of(io.Folder.open_or_create(path))
+  fresh = Draft.new(show)
+  file.save_new(encode(fresh)) catch io.Error { reason: :exists, .. } { fail Problem.show_exists }
 
   fresh
 }
@@ -29,6 +30,11 @@ pub fn visit(path: Path, request: Request? = none) -> Draft {
   // A time from before the wait for the lock could be from before a deadline that has since passed.
   claim before Clock.now() { io.Folder.lock returned _ }
   claim before load(_) { io.Folder.lock returned _ }
+
+  // The lock is taken only once, so nobody else can come between the load and the save.
+  claim io.Folder.lock.calls.size <= 1
+  claim never uses files except [io.Folder.open_to_edit, LockedFile.of, load, save]
+  claim before save(_, was, _) { last load returned loaded and was == loaded }
   claim before save(_, _, next) {
     last load returned loaded and draft.keeps_used_turns(loaded, next)
   }
@@ -39,25 +45,29 @@ pub fn visit(path: Path, request: Request? = none) -> Draft {
 
   claim if succeeds { save(current: result) returned _ }
 
-  folder = io.Folder.open_to_edit(path)
-  _lock = folder.lock()
-  was = load(folder)
+  file = LockedFile.of(io.Folder.open_to_edit(path))
+  was = load(file)
   var current = copy was
   now = Clock.now()
   current.catch_up(now)
   if request is some(asked) {
     asked.submit(edit current, now) catch refused {
-      save(folder, was, current)
+      save(file, was, current)
       fail refused
     }
   }
 
-  save(folder, was, current)
+  save(file, was, current)
   current
 }
 
-fn load(folder: io.Folder) -> Draft {
-  bytes = folder.read(file_name) catch io.Error { reason: :missing, .. } { fail Problem.no_show }
+fn load(file: LockedFile) -> Draft {
+  claim never uses files except [LockedFile.read]
+  claim if succeeds {
+    any LockedFile.read returned bytes { decode(bytes) returned result }
+  }
+
+  bytes = file.read() catch io.Error { reason: :missing, .. } { fail Problem.no_show }
   decode(bytes)
 }
 
@@ -71,12 +81,18 @@ fn decode(bytes: [u8]) -> Draft {
   Draft.restore(saved) else fail Problem.damaged("its turns don't follow from its answers")
 }
 
-fn save(folder: io.Folder, was: Draft, current: Draft) {
+fn save(file: LockedFile, was: Draft, current: Draft) {
+  claim never uses files except [LockedFile.save, LockedFile.sync]
+  claim before LockedFile.save(_, bytes) { is_file_of(bytes, current) }
+  claim if succeeds {
+    LockedFile.save returned _ or (current == was and LockedFile.sync returned _)
+  }
+
   if current.saved() == was.saved() {
     // The last writer may have been killed between its rename and its sync.
-    folder.sync()
+    file.sync()
   } else {
-    folder.save(file_name, encode(current))
+    file.save(encode(current))
   }
 }
 

@@ -17,7 +17,7 @@ test "a visit saves the turns that it uses" {
   _ = Timer.sleep(1h)
   used = visit("show").outcomes[0]
   expect used is :used(some(_))
-  expect load(io.Folder.open_to_read("show")).outcomes[0] == used
+  expect decode(io.read("show/turns.json")).outcomes[0] == used
 }
 
 test "a show with odd names, times and lengths is read back as it was" {
