@@ -32,9 +32,7 @@ pub type Draft {
   claim gives_no_early_fallback(@answers, @outcomes, @overdue_count)
   claim has_gone_as_far_as_it_can(@show, @answers, @outcomes)
   claim every answer in @answers {
-    every wish in answer.wishes {
-      is_on_wall(wish, @show) and wish.height == @show.walls[wish.wall].height
-    }
+    every wish in answer.wishes { is_part_of_wall(wish, @show) }
   }
   claim every method {
     keeps_used_turns(old self, self) and keeps_final_wishes(old self, self)
@@ -44,6 +42,11 @@ spec fn is_on_wall(stretch: Stretch, show: Show) -> Bool {
   stretch.wall < show.walls.size
     and stretch.left < stretch.right <= show.walls[stretch.wall].length
     and stretch.height <= show.walls[stretch.wall].height
+}
+
+// A wish goes from floor to ceiling.
+spec fn is_part_of_wall(wish: Stretch, show: Show) -> Bool {
+  is_on_wall(wish, show) and wish.height == show.walls[wish.wall].height
 }
 
 pub spec fn keeps_final_wishes(was: Draft, now: Draft) -> Bool {
@@ -266,6 +269,9 @@ spec fn counts_overdue_turns(was: Draft, next: Draft, now: Moment) -> Bool {
 pub fn Draft.catch_up(edit self, now: Moment) {
   claim @answers == old @answers
   claim counts_overdue_turns(old self, self, now)
+  claim if @overdue_count == old @overdue_count { @outcomes == old @outcomes } by {
+    timing_never_matters(old self, self)
+  }
 
   @overdue_count = max(@overdue_count, @show.overdue_count(now))
   advance(@show, @answers, edit @outcomes, @overdue_count)
@@ -289,6 +295,33 @@ pub fn Draft.hold_up(self, turn: Size) -> HoldUp {
 }
 
 pub type Refusal = turn_is_used | wishes_are_final | off_the_wall | canvas_too_large
+
+// What each refusal tells the painter.
+pub spec fn Refusal.is_true(self, draft: Draft, turn: Size, answer: Answer) -> Bool {
+  show = draft.show
+  turn < draft.answers.size and match self {
+    :turn_is_used => draft.outcomes[turn] is :used(_)
+    :wishes_are_final => draft.answers[turn].is_final
+      and not (answer.is_final and answer.wishes.size == 0)
+      and not (answer.is_final and answer.wishes == draft.answers[turn].wishes)
+    :off_the_wall => any wish in answer.wishes { not is_part_of_wall(wish, show) }
+    :canvas_too_large => answer.canvas is some(canvas)
+      and every wall in show.walls { canvas.width > wall.length or canvas.height > wall.height }
+  }
+}
+
+// The turn is still waiting, and its deadline hasn't come. Nor has an earlier deadline come that
+// could let it be used on the complete answer that its painter left before.
+pub spec fn Draft.is_open(self, turn: Size, now: Moment) -> Bool {
+  turn < @outcomes.size
+    and @outcomes[turn] is :waiting
+    and now < @show.deadline(turn)
+    and (not is_complete(@answers[turn]) or now < @show.deadline(@overdue_count))
+}
+
+spec fn is_complete(answer: Answer) -> Bool {
+  if answer.wishes.size == 0 { answer.is_final } else { answer.canvas is not none }
+}
 
 // Final wishes can be given up altogether, but not changed.
 fn keeps_promise(was: Answer, next: Answer) -> Bool {
@@ -315,7 +348,13 @@ pub fn Draft.accept(edit self, turn: Size, take answer: Answer, now: Moment) {
 
   claim if succeeds { @answers == (old @answers).with_item_at(turn, old answer) }
   claim if fails { @answers == old @answers }
-  claim if fails :turn_is_used { @outcomes[turn] is not :waiting }
+
+  // Each reason for a refusal is true, and an answer is accepted just if none of them is.
+  claim if fails reason { reason.is_true(self, turn, old answer) }
+  claim if (old self).is_open(turn, now) {
+    succeeds == every reason: Refusal { not reason.is_true(old self, turn, old answer) }
+  }
+
   claim counts_overdue_turns(old self, self, now)
 
   @catch_up(now)

@@ -92,6 +92,13 @@ test "an answer counts until the deadline, and not at it" {
   expect late.at(0) == "north 0-50"
 }
 
+test "an earlier deadline can use a turn on its saved answer, before a new one comes" {
+  var draft = Draft.new(sample_show())
+  draft.answer(1, wishing([north(0, 400)]))
+  expect draft.accept(1, wishing([south(0, 300)]), hour(1)) fails :turn_is_used
+  expect draft.at(1) == "north 60-160"
+}
+
 test "a clock that goes back reopens nothing" {
   var draft = Draft.new(sample_show())
   draft.catch_up(hour(1))
