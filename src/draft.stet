@@ -259,7 +259,7 @@ proof fn using_keeps_turn_order(
 }
 
 // A turn becomes overdue when its deadline comes, and in no other way.
-spec fn counts_overdue_turns(was: Draft, next: Draft, now: Moment) -> Bool {
+pub spec fn counts_overdue_turns(was: Draft, next: Draft, now: Moment) -> Bool {
   every turn in 0..next.answers.size {
     (turn < next.overdue_count) == (turn < was.overdue_count or next.show.deadline(turn) <= now)
   }

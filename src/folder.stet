@@ -43,7 +43,18 @@ pub fn visit(path: Path, request: Request? = none) -> Draft {
     last load returned loaded and draft.keeps_final_wishes(loaded, next)
   }
 
+  // The only answer that changes is the one that was asked for, and only the clock closes turns.
+  claim before save(_, was, next) {
+    last Clock.now returned now
+      and draft.counts_overdue_turns(was, next, now)
+      and (next.answers == was.answers
+        or (request is some(asked) and asked.is_recorded(was, next, now)))
+  }
+
   claim if succeeds { save(current: result) returned _ }
+  claim if succeeds and request is some(asked) {
+    last load returned was and last Clock.now returned now and asked.is_recorded(was, result, now)
+  }
 
   file = LockedFile.of(io.Folder.open_to_edit(path))
   was = load(file)

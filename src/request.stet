@@ -1,7 +1,7 @@
 // A painter's command, in the names that they typed.
 import ./draft { Answer, Draft, Refusal }
 import ./report
-import ./show { Show }
+import ./show { Show, is_same_name }
 import ./space { Canvas, Cm, Stretch }
 
 // Without `ends`, it's for anywhere on the wall.
@@ -36,7 +36,56 @@ pub data Request { painter: Text, round: Int, change: Change }
 
 pub data Refused { reason: Text }
 
+// The turn belongs to the painter and the round that were typed.
+pub spec fn Request.names(self, show: Show, turn: Size) -> Bool {
+  turn < show.painters.size * show.rounds
+    and is_same_name(show.painters[show.painter_of(turn)], @painter)
+    and show.round_of(turn) == @round
+}
+
+spec fn Wish.means(self, stretch: Stretch, show: Show) -> Bool {
+  show.walls.get(stretch.wall) is some(wall)
+    and is_same_name(wall.name, @wall)
+    and stretch.height == wall.height
+    and match @ends {
+      some((left, right)) => stretch.left == left and stretch.right == right
+      none => stretch.left == 0 and stretch.right == wall.length
+    }
+}
+
+// `next` is the answer that the painter means, when their last one was `was`.
+pub spec fn Change.means(self, was: Answer, next: Answer, show: Show) -> Bool {
+  match self {
+    :wishes(wishes, is_final, canvas) => next.wishes.size == wishes.size
+      and (every rank, wish in wishes { wish.means(next.wishes[rank], show) })
+      and next.is_final == is_final
+      and next.canvas == if canvas is none { was.canvas } else { canvas }
+    :canvas(canvas) =>
+      next.wishes == was.wishes and next.is_final == was.is_final and next.canvas == canvas
+    :pass => next.wishes.size == 0 and next.is_final
+  }
+}
+
+// The named turn was still waiting and now has the answer that was typed. No other answer changed.
+pub spec fn Request.is_recorded(self, was: Draft, next: Draft, now: Moment) -> Bool {
+  next.answers.size == was.answers.size and any turn in 0..was.answers.size {
+    @names(was.show, turn)
+      and was.outcomes[turn] is :waiting
+      and now < was.show.deadline(turn)
+      and @change.means(was.answers[turn], next.answers[turn], was.show)
+      and next.answers == was.answers.with_item_at(turn, next.answers[turn])
+  }
+}
+
+// As long as no two painters share a name, a request can't mean two turns.
+pub proof fn names_one_turn(request: Request, show: Show, a: Size, b: Size) {
+  require show.has_distinct_names() and request.names(show, a) and request.names(show, b)
+  claim a == b
+}
+
 pub fn Request.turn(self, show: Show) -> Size {
+  claim if succeeds { @names(show, result) }
+
   painter = show.find_painter(@painter)
     else fail Refused { reason: "there's no painter called {@painter}" }
   if not 1 <= @round <= show.rounds {
@@ -47,12 +96,16 @@ pub fn Request.turn(self, show: Show) -> Size {
 }
 
 fn Wish.stretch(self, show: Show) -> Stretch {
+  claim if succeeds { @means(result, show) }
+
   wall = show.find_wall(@wall) else fail Refused { reason: "there's no wall called {@wall}" }
   whole = show.whole_wall(wall)
   if @ends is some((left, right)) { Stretch { ..whole, left, right } } else { whole }
 }
 
 fn Change.applied_to(self, was: Answer, show: Show) -> Answer {
+  claim if succeeds { @means(was, result, show) }
+
   match self {
     :wishes(wishes, is_final, canvas) => Answer {
       wishes: wishes.map(wish => wish.stretch(show)),
@@ -65,6 +118,9 @@ fn Change.applied_to(self, was: Answer, show: Show) -> Answer {
 }
 
 pub fn Request.submit(self, edit draft: Draft, now: Moment) {
+  claim if succeeds { @is_recorded(old draft, draft, now) }
+  claim if fails { draft.answers == old draft.answers }
+
   turn = @turn(draft.show)
   answer = @change.applied_to(draft.answers[turn], draft.show)
   draft.accept(turn, answer, now) catch refusal {

@@ -169,9 +169,11 @@ pub fn Show.find_wall(self, name: Str) -> Size? {
   @walls.find_where(wall => unicode.name_key(wall.name) == key)
 }
 
+pub spec fn is_same_name(a: Str, b: Str) -> Bool { unicode.name_key(a) == unicode.name_key(b) }
+
 spec fn are_distinct(names: [Name]) -> Bool {
   every second, name in names {
-    every first in 0..second { unicode.name_key(names[first]) != unicode.name_key(name) }
+    every first in 0..second { not is_same_name(names[first], name) }
   }
 }
 
