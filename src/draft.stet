@@ -273,6 +273,10 @@ pub fn Draft.catch_up(edit self, now: Moment) {
     timing_never_matters(old self, self)
   }
 
+  claim every turn in 0..@answers.size {
+    if (old self).is_open(turn, now) { @is_open(turn, now) }
+  }
+
   @overdue_count = max(@overdue_count, @show.overdue_count(now))
   advance(@show, @answers, edit @outcomes, @overdue_count)
 }

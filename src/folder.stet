@@ -4,7 +4,7 @@ import io
 import json
 import ./draft { Draft, Saved }
 import ./locked { LockedFile }
-import ./request { Request }
+import ./request { Refused, Request }
 import ./show { Show }
 
 pub type Problem = no_show | show_exists | damaged(Text)
@@ -54,6 +54,20 @@ pub fn visit(path: Path, request: Request? = none) -> Draft {
   claim if succeeds { save(current: result) returned _ }
   claim if succeeds and request is some(asked) {
     last load returned was and last Clock.now returned now and asked.is_recorded(was, result, now)
+  }
+
+  // A refusal is true of the saved turns, and a valid request is never refused.
+  claim if fails Refused(refused) {
+    request is some(asked) and any save(_, was, next) returned _ {
+      next.answers == was.answers and refused.is_true(asked, next)
+    }
+  }
+
+  claim if fails Refused(_) {
+    request is some(asked)
+      and last load returned was
+      and last Clock.now returned now
+      and not asked.is_valid(was, now)
   }
 
   file = LockedFile.of(io.Folder.open_to_edit(path))

@@ -106,7 +106,7 @@ fn main() -> u8 {
   name = options.folder.text()
   run(options.folder.path(), options.command) catch e {
     return match e {
-      Refused(refused) => complain(exit_refused, "refused: {refused.reason}")
+      Refused(refused) => complain(exit_refused, "refused: {refused.reason()}")
       BadSetup(setup) => complain(exit_usage, setup.reason)
       zone.UnknownZone(unknown) => complain(exit_usage, "{unknown}")
       folder.Problem(:show_exists) => complain(exit_refused, "{name} already has a show")

@@ -6,6 +6,7 @@ import ./space { Canvas, Cm, Stretch }
 
 // Without `ends`, it's for anywhere on the wall.
 pub data Wish { wall: Text, ends: (Cm, Cm)? }
+  where not (ends is some((left, right)) and left >= right)
 
 pub Wish is Shown {
   fn text(self) -> Text {
@@ -34,7 +35,29 @@ pub type Change =
 // one that was sent twice, would use up the following turn.
 pub data Request { painter: Text, round: Int, change: Change }
 
-pub data Refused { reason: Text }
+pub type Refused =
+  | no_painter(name: Text)
+  | no_round(round: Int, last: Int)
+  | no_wall(name: Text)
+  | in_turn(refusal: Refusal, turn_name: Text, turn_state: Text)
+
+pub fn Refused.reason(self) -> Text {
+  match self {
+    :no_painter(name) => "there's no painter called {name}"
+    :no_round(round, last) => "there's no round {round}; the last is {last}"
+    :no_wall(name) => "there's no wall called {name}"
+    :in_turn(refusal, turn_name, turn_state) => "{turn_name}: {explain(refusal, turn_state)}"
+  }
+}
+
+fn explain(refusal: Refusal, turn_state: Str) -> Text {
+  match refusal {
+    :turn_is_used => "the turn is already used: {turn_state}"
+    :wishes_are_final => "the wishes are final; you can still give a canvas size, or pass"
+    :off_the_wall => "a wish runs past the end of its wall"
+    :canvas_too_large => "the canvas doesn't fit on any wall"
+  }
+}
 
 // The turn belongs to the painter and the round that were typed.
 pub spec fn Request.names(self, show: Show, turn: Size) -> Bool {
@@ -62,7 +85,7 @@ pub spec fn Change.means(self, was: Answer, next: Answer, show: Show) -> Bool {
       and next.canvas == if canvas is none { was.canvas } else { canvas }
     :canvas(canvas) =>
       next.wishes == was.wishes and next.is_final == was.is_final and next.canvas == canvas
-    :pass => next.wishes.size == 0 and next.is_final
+    :pass => next.wishes.size == 0 and next.is_final and next.canvas is none
   }
 }
 
@@ -77,6 +100,40 @@ pub spec fn Request.is_recorded(self, was: Draft, next: Draft, now: Moment) -> B
   }
 }
 
+spec fn Change.names_missing_wall(self, name: Str, show: Show) -> Bool {
+  self is :wishes(wishes, _, _)
+    and (any wish in wishes { wish.wall == name })
+    and every wall in show.walls { not is_same_name(wall.name, name) }
+}
+
+// What each refusal tells the painter.
+pub spec fn Refused.is_true(self, request: Request, draft: Draft) -> Bool {
+  show = draft.show
+  match self {
+    :no_painter(name) => name == request.painter
+      and every painter in show.painters { not is_same_name(painter, name) }
+    :no_round(round, last) =>
+      round == request.round and last == show.rounds and (round < 1 or round > last)
+    :no_wall(name) => request.change.names_missing_wall(name, show)
+    :in_turn(refusal, _, _) => any turn in 0..draft.answers.size {
+      request.names(show, turn) and any answer: Answer {
+        request.change.means(draft.answers[turn], answer, show)
+          and refusal.is_true(draft, turn, answer)
+      }
+    }
+  }
+}
+
+// The request names an open turn, and gives it an answer that there's no reason to refuse.
+pub spec fn Request.is_valid(self, draft: Draft, now: Moment) -> Bool {
+  draft.show.has_distinct_names() and any turn in 0..draft.answers.size {
+    @names(draft.show, turn) and draft.is_open(turn, now) and any answer: Answer {
+      @change.means(draft.answers[turn], answer, draft.show)
+        and every refusal: Refusal { not refusal.is_true(draft, turn, answer) }
+    }
+  }
+}
+
 // As long as no two painters share a name, a request can't mean two turns.
 pub proof fn names_one_turn(request: Request, show: Show, a: Size, b: Size) {
   require show.has_distinct_names() and request.names(show, a) and request.names(show, b)
@@ -86,25 +143,42 @@ pub proof fn names_one_turn(request: Request, show: Show, a: Size, b: Size) {
 pub fn Request.turn(self, show: Show) -> Size {
   claim if succeeds { @names(show, result) }
 
-  painter = show.find_painter(@painter)
-    else fail Refused { reason: "there's no painter called {@painter}" }
-  if not 1 <= @round <= show.rounds {
-    fail Refused { reason: "there's no round {@round}; the last is {show.rounds}" }
-  }
-
+  painter = show.find_painter(@painter) else fail Refused.no_painter(@painter)
+  if not 1 <= @round <= show.rounds { fail Refused.no_round(@round, show.rounds) }
   show.turn_of(painter, @round)
 }
 
 fn Wish.stretch(self, show: Show) -> Stretch {
   claim if succeeds { @means(result, show) }
+  claim every stretch: Stretch {
+    if succeeds and show.has_distinct_names() and @means(stretch, show) { stretch == result }
+  }
 
-  wall = show.find_wall(@wall) else fail Refused { reason: "there's no wall called {@wall}" }
+  claim if fails refused {
+    refused == :no_wall(@wall) and every wall in show.walls { not is_same_name(wall.name, @wall) }
+  }
+
+  // So a wish that's off its wall can only be one that runs past the end.
+  claim if succeeds { result.left < result.right }
+
+  wall = show.find_wall(@wall) else fail Refused.no_wall(@wall)
   whole = show.whole_wall(wall)
   if @ends is some((left, right)) { Stretch { ..whole, left, right } } else { whole }
 }
 
 fn Change.applied_to(self, was: Answer, show: Show) -> Answer {
   claim if succeeds { @means(was, result, show) }
+  claim if fails refused {
+    refused is :no_wall(name) and @names_missing_wall(name, show)
+  }
+
+  claim if fails {
+    every answer: Answer { not @means(was, answer, show) }
+  }
+
+  claim every answer: Answer {
+    if succeeds and show.has_distinct_names() and @means(was, answer, show) { answer == result }
+  }
 
   match self {
     :wishes(wishes, is_final, canvas) => Answer {
@@ -120,19 +194,16 @@ fn Change.applied_to(self, was: Answer, show: Show) -> Answer {
 pub fn Request.submit(self, edit draft: Draft, now: Moment) {
   claim if succeeds { @is_recorded(old draft, draft, now) }
   claim if fails { draft.answers == old draft.answers }
+  claim if fails refused { refused.is_true(self, draft) }
+  claim if @is_valid(old draft, now) { succeeds }
 
   turn = @turn(draft.show)
   answer = @change.applied_to(draft.answers[turn], draft.show)
   draft.accept(turn, answer, now) catch refusal {
-    fail Refused { reason: "{report.turn_name(draft.show, turn)}: {explain(refusal, draft, turn)}" }
-  }
-}
-
-fn explain(refusal: Refusal, draft: Draft, turn: Size) -> Text {
-  match refusal {
-    :turn_is_used => "the turn is already used: {report.turn_state(draft, turn)}"
-    :wishes_are_final => "the wishes are final; you can still give a canvas size, or pass"
-    :off_the_wall => "a wish runs past the end of its wall"
-    :canvas_too_large => "the canvas doesn't fit on any wall"
+    fail Refused.in_turn(
+      refusal,
+      report.turn_name(draft.show, turn),
+      report.turn_state(draft, turn),
+    )
   }
 }
