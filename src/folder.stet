@@ -53,6 +53,10 @@ pub fn visit(path: Path, request: Request? = none) -> Draft {
 
   claim if succeeds { save(current: result) returned _ }
   claim if succeeds and request is some(asked) {
+    any turn: Size { asked.names(result.show, turn) }
+  }
+
+  claim if succeeds and request is some(asked) {
     last load returned was and last Clock.now returned now and asked.is_recorded(was, result, now)
   }
 

@@ -15,6 +15,17 @@ import ./watch
 
 claim never uses files except [files.read, folder.create, folder.visit]
 
+// The folder is only ever given what the command line says.
+claim before folder.visit(_, request) {
+  any cli.read<Options>(_, _, _, _, _) returned options { options.command.asks_for(request) }
+}
+
+claim before folder.create(_, show) {
+  any cli.read<Options>(_, _, _, _, _) returned options {
+    options.command is :init(setup) and setup.describes(show)
+  }
+}
+
 // Lets painters choose wall space in turn. Lengths are in whole centimetres.
 data Options { folder: cli.File, command: Command }
 
@@ -59,6 +70,26 @@ Setup is cli.Cli {
 
 WishOptions is cli.Cli { is_final as "--final", canvas as "--canvas WIDTHxHEIGHT" }
 
+spec fn Command.asks_for(self, request: Request?) -> Bool {
+  match self {
+    :wish(painter, round, wishes, options) => request
+      == Request { painter, round, change: :wishes(wishes, options.is_final, options.canvas) }
+    :canvas(painter, round, size) => request == Request { painter, round, change: :canvas(size) }
+    :pass(painter, round) => request == Request { painter, round, change: :pass }
+    :init(_) | :status | :plan | :watch => request is none
+  }
+}
+
+spec fn Setup.describes(self, show: Show) -> Bool {
+  show.walls == @walls
+    and show.painters == @painters
+    and show.rounds == @rounds
+    and show.gap == @gap
+    and show.standard_canvas == @standard_canvas
+    and show.first_deadline == @first_deadline
+    and show.turn_time == @turn_time
+}
+
 const exit_refused: u8 = 1
 const exit_usage: u8 = 2
 const exit_trouble: u8 = 3
@@ -73,6 +104,13 @@ fn start_show(path: Path, take setup: Setup) -> draft.Draft {
 }
 
 fn answer(path: Path, request: Request) {
+  claim if succeeds { folder.visit returned _ }
+  claim (fails Refused(_)) == (folder.visit failed Refused(_))
+  claim never fails folder.Problem(:show_exists)
+  claim before report.turn_line(shown, turn) {
+    folder.visit returned shown and request.names(shown.show, turn)
+  }
+
   current = folder.visit(path, request)
   io.write_stdout(report.turn_line(current, request.turn(current.show)))
 }
@@ -102,6 +140,14 @@ fn complain(exit_code: u8, message: Str) -> u8 {
 }
 
 fn main() -> u8 {
+  // An answer only ends with 0 if it was saved, and with 1 if it was refused.
+  claim after cli.read<Options>(_, _, _, _, _) returned options {
+    if options.command is :wish(_, _, _, _) | :canvas(_, _, _) | :pass(_, _) {
+      (result != 0 or folder.visit returned _)
+        and (result == exit_refused) == (folder.visit failed Refused(_))
+    }
+  }
+
   options = cli.read<Options>("walls") catch e { return cli.report(e) }
   name = options.folder.text()
   run(options.folder.path(), options.command) catch e {

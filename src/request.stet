@@ -18,6 +18,18 @@ pub Wish is FromText {
   misfit = "has to be WALL or WALL:LEFT-RIGHT in whole centimetres, such as north:100-300"
 
   fn read(text: Str) -> Wish? {
+    claim if not text.has(':') {
+      result is some(wish) and wish.wall == text and wish.ends is none
+    }
+
+    claim every wish: Wish {
+      if not wish.wall.has(':')
+          and wish.ends is some((left, right))
+          and text == "{wish.wall}:{left}-{right}" {
+        result == wish
+      }
+    }
+
     (wall, range) = text.cut(':')
     some(digits) = range else return Wish { wall, ends: none }
     (left, right) = try space.parse_pair(digits, '-')
@@ -142,6 +154,9 @@ pub proof fn names_one_turn(request: Request, show: Show, a: Size, b: Size) {
 
 pub fn Request.turn(self, show: Show) -> Size {
   claim if succeeds { @names(show, result) }
+  claim if fails {
+    every turn: Size { not @names(show, turn) }
+  }
 
   painter = show.find_painter(@painter) else fail Refused.no_painter(@painter)
   if not 1 <= @round <= show.rounds { fail Refused.no_round(@round, show.rounds) }
