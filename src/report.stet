@@ -2,6 +2,7 @@
 import unicode
 import zone { Zone }
 import ./draft { Draft }
+import ./layout { Row }
 import ./show { Show }
 import ./space { Stretch }
 
@@ -77,7 +78,8 @@ pub fn plan(draft: Draft) -> Text {
 
   for position, wall in draft.show.walls {
     text.add("\n{wall.name}, {wall.length}x{wall.height}\n")
-    text.add(unicode.format_table(wall_rows(draft, position), [:left, :right]))
+    rows = layout.rows(draft, position).map(row => cells(draft.show, row))
+    text.add(unicode.format_table(rows, [:left, :right]))
   }
 
   var left_out = ""
@@ -88,26 +90,14 @@ pub fn plan(draft: Draft) -> Text {
   if left_out.is_empty() { text } else { "{text}\nNot hung\n{left_out}" }
 }
 
-// A free stretch leaves out the gaps at its ends, so a canvas of its whole width fits in it.
-fn wall_rows(draft: Draft, wall: Size) -> List<List<Text>> {
-  var hung = List<(Stretch, Size)>()
-  for turn, outcome in draft.outcomes {
-    if outcome.place() is some(place) and place.wall == wall { hung.push((place, turn)) }
+fn cells(show: Show, row: Row) -> List<Text> {
+  match row {
+    :hung(turn, place) => [
+      "",
+      "{place.left}-{place.right}",
+      "{place.right - place.left}x{place.height}",
+      turn_name(show, turn),
+    ]
+    :free(left, right) => ["", "{left}-{right}", "free"]
   }
-
-  hung.sort_by(((place, _)) => place.left)
-  var rows = List<List<Text>>(), free_from = 0
-  for (place, turn) in hung {
-    add_free_row(edit rows, free_from, place.left - draft.show.gap)
-    size = "{place.right - place.left}x{place.height}"
-    rows.push(["", "{place.left}-{place.right}", size, turn_name(draft.show, turn)])
-    free_from = place.right + draft.show.gap
-  }
-
-  add_free_row(edit rows, free_from, draft.show.walls[wall].length)
-  rows
-}
-
-fn add_free_row(edit rows: List<List<Text>>, left: Int, right: Int) {
-  if left < right { rows.push(["", "{left}-{right}", "free"]) }
 }
