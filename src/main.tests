@@ -269,6 +269,21 @@ test "the plan lists each wall from left to right" with scenarios {
   })
 }
 
+test "a free stretch in the plan takes a canvas of its whole width, and no wider" with scenarios {
+  with_show(() => {
+    expect run_command("show wish Ann 1 north:100-400 --canvas 100x90").exit_code == 0
+    free = ["0-90", "210-400"]
+    plan = run_command("show plan").stdout
+    expect free.all(stretch => plan.contains(" {stretch}  free\n"))
+
+    expect run_command("show wish Bob 1 north --canvas 191x250").stdout.contains("that has room")
+    expect_reply("canvas Bob 1 190x250", "Bob, round 1: hangs at north:{free[1]} (wish 1)")
+    expect run_command("show wish Bob 2 north --canvas 91x250").stdout.contains("that has room")
+    expect_reply("canvas Bob 2 90x250", "Bob, round 2: hangs at north:{free[0]} (wish 1)")
+    expect run_command("show plan").stdout.count("free") == 1
+  })
+}
+
 test "watch reports answers as they come, and applies each deadline itself" with scenarios {
   with_show(() => {
     watcher = start_command("show watch")

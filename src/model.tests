@@ -1,6 +1,7 @@
 // Plays random answers and waits, and compares the plan with one that's worked out in strict turn
-// order, a centimetre at a time.
+// order, a centimetre at a time. The printed plan is checked in the same way.
 import ./draft { Answer, Draft }
+import ./report
 import ./samples { hour }
 import ./show { Show, Wall }
 import ./space { Canvas, Stretch }
@@ -75,8 +76,67 @@ fn strict_plan(answers: [Answer], gap: Int) -> List<(Int, Int, Int)?> {
 fn finished_plan(take draft: Draft) -> List<(Int, Int, Int)?> {
   draft.catch_up(hour(turn_count))
   expect not draft.outcomes.has(:waiting)
+  expect_printed_plan(draft)
   places = draft.outcomes.map(outcome => outcome.place())
   places.map(place => place.map(p => (Int(p.wall), Int(p.left), Int(p.right))))
+}
+
+const turn_names = [
+  "Ann, round 1", "Bob, round 1", "Cy, round 1", "Cy, round 2", "Bob, round 2", "Ann, round 2",
+]
+
+// Returns the lines that the plan should have for a wall, with single spaces between words.
+fn wall_lines(draft: Draft, wall: Int) -> List<Text> {
+  gap = draft.show.gap
+  var is_free = [true; wall_length], starting_at = List<Text>.filled(wall_length, "")
+  for turn, outcome in draft.outcomes {
+    :used(some(spot)) = outcome else continue
+    if spot.place.wall != wall { continue }
+    canvas = draft.answers[turn].canvas else Canvas { width: 2, height: 2 }
+    (left, right) = (spot.place.left, spot.place.left + canvas.width)
+    starting_at[left] = "{left}-{right} {canvas.width}x{canvas.height} {turn_names[turn]}"
+    for cm in max(left - gap, 0)..min(right + gap, wall_length) { is_free[cm] = false }
+  }
+
+  var at = 0
+  for run in is_free.chunks_by(it => it) {
+    if run[0] { starting_at[at] = "{at}-{at + run.size} free" }
+    at += run.size
+  }
+
+  starting_at.filter(line => not line.is_empty())
+}
+
+fn expect_printed_plan(draft: Draft) {
+  waiting = draft.outcomes.count(outcome => outcome is :waiting)
+  var lines: List<Text> = [
+    match waiting {
+      0 => "Final hanging plan, in centimetres from each wall's left end."
+      1 => "Hanging plan so far, with 1 turn still waiting."
+      else => "Hanging plan so far, with {waiting} turns still waiting."
+    },
+  ]
+  for wall, heading in ["a, 12x3", "b, 12x2"] {
+    lines.push(heading)
+    lines.append(wall_lines(draft, wall))
+  }
+
+  if draft.outcomes.has(:used(none)) { lines.push("Not hung") }
+  for turn, answer in draft.answers {
+    why = if answer.wishes.is_empty() and answer.is_final {
+      "passed"
+    } else {
+      "no room by the deadline"
+    }
+
+    if draft.outcomes[turn] is :used(none) { lines.push("{turn_names[turn]}: {why}") }
+  }
+
+  printed = report.plan(draft)
+  expect printed.lines()
+      .filter(line => not line.is_blank())
+      .map(line => line.words().list().join(" "))
+    == lines
 }
 
 // Every turn starts with final wishes or none, so that many finish early.
@@ -91,6 +151,7 @@ test "the plan is that of strict turn order" (gap: Gap, promises: [Wish?; 6], st
 
   for step in steps {
     expect Draft.restore(draft.saved())?.saved() == draft.saved()
+    expect_printed_plan(draft)
     (turn, answer) = match step {
       :wish(turn, first, second, is_final) => {
         wishes = [some(first), second].filter_map(wish => wish?.stretch())
