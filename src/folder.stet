@@ -31,6 +31,9 @@ pub fn visit(path: Path, request: Request? = none) -> Draft {
   claim before Clock.now() { io.Folder.lock returned _ }
   claim before load(_) { io.Folder.lock returned _ }
 
+  // Loading a large show takes seconds, which mustn't make an answer late.
+  claim before Clock.now() { load never called }
+
   // The lock is taken only once, so nobody else can come between the load and the save.
   claim io.Folder.lock.calls.size <= 1
   claim never uses files except [io.Folder.open_to_edit, LockedFile.of, load, save]
@@ -75,9 +78,9 @@ pub fn visit(path: Path, request: Request? = none) -> Draft {
   }
 
   file = LockedFile.of(io.Folder.open_to_edit(path))
+  now = Clock.now()
   was = load(file)
   var current = copy was
-  now = Clock.now()
   current.catch_up(now)
   if request is some(asked) {
     asked.submit(edit current, now) catch refused {
