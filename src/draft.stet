@@ -290,6 +290,23 @@ pub table HoldUp | words: Str {
 
 // Says why a waiting turn can't be used yet.
 pub fn Draft.hold_up(self, turn: Size) -> HoldUp {
+  require turn < @answers.size and @outcomes[turn] is :waiting
+  claim match result {
+    :wishes => @answers[turn].wishes.size == 0
+    :canvas => @answers[turn].canvas is none
+    :room => @answers[turn].canvas is some(canvas)
+      and space.is_best(none, canvas, @answers[turn].wishes, hung_in(@outcomes[..turn]), @show.gap)
+    :earlier_turn => @outcomes[..turn].has(:waiting)
+      and @answers[turn].canvas is some(canvas)
+      and not space.is_best(
+        none,
+        canvas,
+        @answers[turn].wishes,
+        hung_in(@outcomes[..turn]),
+        @show.gap,
+      )
+  }
+
   answer = @answers[turn]
   if answer.wishes.is_empty() { return :wishes }
   if answer.canvas is none { return :canvas }
