@@ -17,6 +17,13 @@ pub fn create(path: Path, take show: Show) -> Draft {
       and any LockedFile.save_new(_, bytes) returned _ { is_file_of(bytes, result) }
   }
 
+  // Nobody starts with an answer that they didn't give, or with a turn that's closed.
+  claim if succeeds {
+    result.overdue_count == 0 and every answer in result.answers {
+      answer.wishes.size == 0 and not answer.is_final and answer.canvas is none
+    }
+  }
+
   file = LockedFile.of(io.Folder.open_or_create(path))
   fresh = Draft.new(show)
   file.save_new(encode(fresh)) catch io.Error { reason: :exists, .. } { fail Problem.show_exists }
