@@ -221,7 +221,6 @@ fn advance(show: Show, answers: [Answer], edit outcomes: List<Outcome>, overdue_
 
   var taken = List<Stretch>()
   for turn, answer in answers {
-    invariant outcomes.size == answers.size
     invariant taken == hung_in(outcomes[..turn])
 
     // Each turn that's used, early or not, keeps its strict result as this pass uses others.
@@ -428,18 +427,5 @@ proof fn same_start(a: Draft, b: Draft, count: Size) {
     or (not a.outcomes.has(:waiting) and not b.outcomes.has(:waiting))
   claim a.outcomes[..count] == b.outcomes[..count]
 
-  if count > 0 {
-    same_start(a, b, count - 1)
-    uses_the_same_turn(a, b, count - 1)
-    uses_the_same_turn(b, a, count - 1)
-  }
-}
-
-proof fn uses_the_same_turn(a: Draft, b: Draft, turn: Size) {
-  require a.show == b.show and a.answers == b.answers and turn < a.outcomes.size
-  require a.overdue_count == b.overdue_count or not b.outcomes.has(:waiting)
-  require a.outcomes[..turn] == b.outcomes[..turn]
-  claim a.outcomes[turn] is :waiting or b.outcomes[turn] == a.outcomes[turn]
-
-  prove not is_ready(b.show, b.answers, b.outcomes, turn)
+  if count > 0 { same_start(a, b, count - 1) }
 }

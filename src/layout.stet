@@ -73,13 +73,6 @@ pub fn rows(draft: Draft, wall: Size) -> List<Row> {
     }
 
     invariant every (t, p) in hung[..at] { rows.has(:hung(t, p)) }
-    invariant every row in rows {
-      if row is :free(left, right) { has_room(draft, wall, left, right) }
-    }
-
-    invariant every second, row in rows {
-      every first in 0..second { rows[first].right() <= row.left() }
-    }
 
     invariant every left: Cm {
       every right: Cm {

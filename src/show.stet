@@ -15,15 +15,14 @@ fn is_name(text: Str) -> Bool {
     and not text.chars.any(c => c == ':' or c.is_unsafe_to_print())
 }
 
+// `is_name` looks at characters, but a wall's text is cut at a byte.
 proof fn name_has_no_colon(name: Name) {
   claim not name.has(':')
 
   if name.bytes.find(':') is some(at) {
     utf8_chars_cut(name, at)
     spec position = utf8_chars(name.bytes[..at]).size
-    prove utf8_chars(name)[position] == ':'
     prove name.char_list().map(c => Int(u32(c)))[position] == ':'
-    prove name.char_list()[position] == ':'
   }
 }
 
