@@ -20,6 +20,9 @@
 5. Before my deadline, my turn is only used on a wish of mine with my own canvas, or because I passed.
 6. Final wishes stay final, and my canvas goes nowhere else.
 7. What I was told is saved stays saved, through a crash, a power cut or somebody else's command.
+8. What's saved is what I typed, for the turn that I named. If it's refused, the reason is true.
+9. The program can always read a show that it saved.
+10. The plan has my canvas once, at its place, and what it calls free has room.
 
 ## Other rules
 - Lengths are whole centimetres, up to 1,000,000,000, and a show has up to 1,000 rounds.
@@ -31,4 +34,6 @@
 - New wishes replace the old ones, and keep the canvas size unless they give another.
 - A refused answer still advances the turns. A bad command line or a second `init` doesn't.
 - Names are matched without regard to case, and can't hold a colon or start with a dash.
+- In the plan, a free stretch leaves out the gaps at its ends. Until the plan is final, a waiting
+  turn may still take it.
 - Deadlines are shown in the reader's own time zone.

@@ -41,20 +41,51 @@ To share the folder among several accounts, give it their group and mode 2775, a
 umask 002. Keep it on a local disk, since a folder's lock may not reach other machines.
 
 ## What's proved, and what's tested
-Proved, for every show, and for any answers in any order:
+### Proved, for every show and for any answers in any order
+**Turns**
+- The first round goes as the painters were listed, and each later one is the last one backwards.
+  In a show that `init` starts, the deadlines begin at the one given and are the turn time apart.
 - Each used turn has exactly the place that strict turn order gives it from the accepted answers, so
   the final plan doesn't depend on timing.
 - Each canvas is wholly on its wall, and at least the gap away from every other.
 - A used turn and its answer never change. An answer at or after the deadline is refused.
 - No turn gets the fallback before its deadline, and none is left waiting past it, or when the rules
-  above let it be used.
+  above let it be used. What a waiting turn is said to lack, it does lack.
 - Final wishes can only be given up, and the canvas hangs inside one of them or nowhere.
 
-These take the order of the turns, the deadlines and the time as given. Only tested:
-- That the order reverses, how deadlines are spaced, and that a valid answer is accepted.
-- Reading the command line and the file, and everything that's printed.
+**Answers**
+- An accepted answer is saved for the painter and round that were named, with those wishes in that
+  order, the final mark, and the size that was given or else the earlier one. No other answer
+  changes.
+- The reason for each refusal of an answer is true, and a valid answer for a waiting turn is never
+  refused before its deadline. But if the turn already has a pass, or wishes and a size, then an
+  earlier turn's deadline may use it on those first, and the new answer is refused for that reason.
+- An answer exits with 0 only after it's saved, and with 1 just when it's refused.
+
+**The folder**
+- The clock and the file are read after the folder's exclusive lock is taken, and that same lock is
+  still held at the save. (The file can only be saved through the value that owns the lock.)
+- Whatever is saved reads back as the same show, answers and turns, and is never called damaged.
+
+**The plan**
+- A wall's rows go from left to right, and have each of its canvases once, at its own place.
+- A free stretch has room for a canvas of its whole width, and there's no room outside those.
+
+### Where the proofs stop
+They begin with the options that Stet's command-line library returns. Reading a wall, a wish or a
+size is proved for text that's written as the program prints it. They end at the calls that lock,
+read and save the file, and at the plan's rows before those become text. They take the clock as
+given, and which names count as the same. They say nothing of a run that crashes, or of a file that
+was edited by hand to give two painters or walls one name.
+
+### Only tested
+- Which argument fills which option, and that a bad command line or a second `init` is refused.
+- All printed text. The plan is compared with a plain model's after generated answers, and the rest
+  with examples.
+- When `watch` wakes.
 - That commands at the same time act one after the other, even across a deadline, and that a kill, a
   power cut or a failing disk loses nothing that was reported. It's tested with one account only.
 
-On every run, the saved turns are worked out again from the saved answers, and a file that disagrees
-is refused. That takes about 0.05 s for 5,000 turns, and 5 s for 50,000.
+### Checked on every run
+The saved turns are worked out again from the saved answers, and a file that disagrees is refused.
+That takes about 0.05 s for 5,000 turns, and 5 s for 50,000.

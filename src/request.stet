@@ -173,7 +173,7 @@ fn Wish.stretch(self, show: Show) -> Stretch {
     refused == :no_wall(@wall) and every wall in show.walls { not is_same_name(wall.name, @wall) }
   }
 
-  // So a wish that's off its wall can only be one that runs past the end.
+  // A wish is never empty, so one that's off its wall has to run past the end.
   claim if succeeds { result.left < result.right }
 
   wall = show.find_wall(@wall) else fail Refused.no_wall(@wall)
