@@ -3,8 +3,8 @@ import sim
 import tasks
 import time
 import server/scenarios {
-  CommandResult, check_all_or_nothing, check_concurrent, checkpoint, move_clock, power_loss,
-  read_file, run_command, start_command, wait,
+  CommandResult, check_all_or_nothing, check_concurrent, checkpoint, main_host, move_clock,
+  power_loss, read_file, run_command, start_command, wait,
 }
 
 const noon = time.parse("2030-05-01T12:00:00Z") else panic("it's a valid time")
@@ -225,6 +225,21 @@ test "what status has shown survives a power cut, even if its writer was killed"
     shown = run_command("show status")
     power_loss()
     expect shown.exit_code == 0 and run_command("show status") == shown
+  })
+}
+
+test "on a full disk, a show can be read until there's a fallback to save" with scenarios {
+  command = "show {each("plan", "status", "pass Ann 1")}"
+  with_show(() => {
+    expect run_command(Concurrent.ann_north.arguments).exit_code == 0
+    with_room = run_command(command)
+    main_host().edit_disk(disk => { disk.free_bytes = 0 })
+
+    wait(90m)  // Ann's deadline passes, but her turn was used already.
+    expect run_command(command) == with_room
+
+    wait(1h)  // Bob's passes too.
+    expect run_command(command) == complaint(3, `"show/turns.json": the disk is full`)
   })
 }
 
