@@ -127,6 +127,9 @@ fn save(file: LockedFile, was: Draft, current: Draft) {
     LockedFile.save returned _ or (current == was and LockedFile.sync returned _)
   }
 
+  // Looking at a show needs no room on the disk and no right to write, unless a turn moves on.
+  claim if current.has_same_turns(was) { LockedFile.save never called }
+
   if current.saved() == was.saved() {
     // The last writer may have been killed between its rename and its sync.
     file.sync()
