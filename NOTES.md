@@ -33,6 +33,8 @@
 - A canvas that fits on no wall at all is refused, as is a first deadline that has already passed.
 - New wishes replace the old ones, and keep the canvas size unless they give another.
 - A refused answer still advances the turns. A bad command line or a second `init` doesn't.
+- Looking at a show needs no right to write and no room on the disk, unless a turn is due its
+  fallback. Then the command ends with 3, since it never reports what it couldn't save.
 - Names are matched without regard to case, and can't hold a colon or start with a dash.
 - In the plan, a free stretch leaves out the gaps at its ends. Until the plan is final, a waiting
   turn may still take it.

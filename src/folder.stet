@@ -124,13 +124,13 @@ fn save(file: LockedFile, was: Draft, current: Draft) {
   claim never uses files except [LockedFile.save, LockedFile.sync]
   claim before LockedFile.save(_, bytes) { is_file_of(bytes, current) }
   claim if succeeds {
-    LockedFile.save returned _ or (current == was and LockedFile.sync returned _)
+    LockedFile.save returned _ or (current.has_same_turns(was) and LockedFile.sync returned _)
   }
 
   // Looking at a show needs no room on the disk and no right to write, unless a turn moves on.
   claim if current.has_same_turns(was) { LockedFile.save never called }
 
-  if current.saved() == was.saved() {
+  if current.has_same_turns(was) {
     // The last writer may have been killed between its rename and its sync.
     file.sync()
   } else {
