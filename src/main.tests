@@ -4,7 +4,7 @@ import tasks
 import time
 import server/scenarios {
   CommandResult, check_all_or_nothing, check_concurrent, checkpoint, main_host, move_clock,
-  power_loss, read_file, run_command, start_command, wait,
+  power_loss, read_file, run_command, start_command, wait, write_file,
 }
 
 const noon = time.parse("2030-05-01T12:00:00Z") else panic("it's a valid time")
@@ -159,6 +159,22 @@ test "a late answer is refused, even after the clock is set back" with scenarios
         "Ann, round 1: the turn is already used: hangs at north:0-50 (first free space, standard canvas)",
       )
     }
+  })
+}
+
+test "a show that init would refuse can't be made by editing the file" with scenarios {
+  (from, to, reason) = each(
+    (`"Bob"`, `"ann"`, "the painter ann is listed twice"),
+    (`"south:`, `"North:`, "the wall North is listed twice"),
+    (`"50x40"`, `"500x40"`, "the standard canvas doesn't fit on any wall"),
+    (`"turn_time":3600`, `"turn_time":360000000000`, "the last deadline is after the year 9999"),
+  )
+  with_show(() => {
+    saved = read_file("show/turns.json") else panic("init saved it")
+    edited = saved.replace(from, to)
+    write_file("show/turns.json", edited)
+    expect run_command("show pass ann 1") == complaint(3, "the show in show is damaged: {reason}")
+    expect read_file("show/turns.json") == edited
   })
 }
 
