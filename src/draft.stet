@@ -23,6 +23,7 @@ pub type Draft {
   pub readonly outcomes: List<Outcome>,
   pub readonly overdue_count: Size = 0,  // how many turns have been seen to reach their deadline
 }
+  claim @show.is_sound()
   claim @overdue_count <= @answers.size
   claim @answers.size == @outcomes.size == @show.painters.size * @show.rounds
   claim follows_turn_order(@show, @answers, @outcomes)
@@ -131,6 +132,8 @@ spec fn has_gone_as_far_as_it_can(show: Show, answers: [Answer], outcomes: [Outc
 }
 
 pub fn Draft.new(take show: Show) -> Draft {
+  proved require show.is_sound()
+
   count = show.turn_count()
   Draft {
     show,

@@ -10,7 +10,7 @@ import ./show { Show }
 pub type Problem = no_show | show_exists | damaged(Text)
 
 pub fn create(path: Path, take show: Show) -> Draft {
-  proved require show.has_distinct_names() and show.has_even_deadlines()
+  proved require show.is_sound() and show.has_even_deadlines()
   claim never uses files except [io.Folder.open_or_create, LockedFile.of, LockedFile.save_new]
   claim if succeeds {
     result.show == old show

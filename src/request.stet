@@ -138,7 +138,7 @@ pub spec fn Refused.is_true(self, request: Request, draft: Draft) -> Bool {
 
 // The request names an open turn, and gives it an answer that there's no reason to refuse.
 pub spec fn Request.is_valid(self, draft: Draft, now: Moment) -> Bool {
-  draft.show.has_distinct_names() and any turn in 0..draft.answers.size {
+  any turn in 0..draft.answers.size {
     @names(draft.show, turn) and draft.is_open(turn, now) and any answer: Answer {
       @change.means(draft.answers[turn], answer, draft.show)
         and every refusal: Refusal { not refusal.is_true(draft, turn, answer) }

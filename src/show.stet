@@ -188,6 +188,13 @@ pub spec fn Show.has_even_deadlines(self) -> Bool {
   }
 }
 
+// What has to be true of a show for as long as it lasts.
+pub spec fn Show.is_sound(self) -> Bool {
+  @has_distinct_names()
+    and @can_hold(@standard_canvas)
+    and every turn in 0..@turn_count() { @deadline(turn).ms() <= time.max_millis }
+}
+
 // Returns the reason, if a show shouldn't start like this.
 pub fn Show.mistake(self, now: Moment) -> Text? {
   claim if result is none { @has_distinct_names() and @has_even_deadlines() }
