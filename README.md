@@ -75,8 +75,7 @@ umask 002. Keep it on a local disk, since a folder's lock may not reach other ma
 They begin with the options that Stet's command-line library returns. Reading a wall, a wish or a
 size is proved for text that's written as the program prints it. They end at the calls that lock,
 read and save the file, and at the plan's rows before those become text. They take the clock as
-given, and which names count as the same. They say nothing of a run that crashes, or of a file that
-was edited by hand to give two painters or walls one name.
+given, and which names count as the same. They say nothing of a run that crashes.
 
 ### Only tested
 - Which argument fills which option, and that a bad command line or a second `init` is refused.
@@ -88,4 +87,5 @@ was edited by hand to give two painters or walls one name.
 
 ### Checked on every run
 The saved turns are worked out again from the saved answers, and a file that disagrees is refused.
+So is one that was edited to repeat a name, or to have a standard canvas that fits on no wall.
 That takes about 0.05 s for 5,000 turns, and 5 s for 50,000.

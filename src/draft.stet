@@ -157,6 +157,7 @@ pub fn Draft.has_same_turns(self, other: Draft) -> Bool {
 
 // Works the outcomes out again from the answers, and returns none unless they're the saved ones.
 pub fn Draft.restore(saved: Saved) -> Draft? {
+  proved require saved.show.is_sound()
   claim if result is some(draft) { draft.saved() == saved }
 
   // Whatever can be saved is restored.

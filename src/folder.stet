@@ -117,6 +117,7 @@ fn decode(bytes: [u8]) -> Draft {
   }
 
   saved = json.decode_saved<Saved>(bytes) catch e { fail Problem.damaged("{e}") }
+  if saved.show.flaw() is some(reason) { fail Problem.damaged(reason) }
   Draft.restore(saved) else fail Problem.damaged("its turns don't follow from its answers")
 }
 

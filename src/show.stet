@@ -203,13 +203,21 @@ pub fn Show.mistake(self, now: Moment) -> Text? {
       now < @deadline(turn) and @deadline(turn).ms() <= time.max_millis
     })
 
+  if @flaw() is some(reason) { return reason }
+  if @first_deadline <= now { return "the first deadline has already passed" }
+  none
+}
+
+// Returns the reason, if a show could never be run.
+pub fn Show.flaw(self) -> Text? {
+  claim (result is none) == @is_sound()
+
   if repeated(@painters) is some(name) { return "the painter {name} is listed twice" }
   if repeated(@walls.map(wall => wall.name)) is some(name) {
     return "the wall {name} is listed twice"
   }
 
   if not @can_hold(@standard_canvas) { return "the standard canvas doesn't fit on any wall" }
-  if @first_deadline <= now { return "the first deadline has already passed" }
   if @deadline(@turn_count() - 1).ms() > time.max_millis {
     return "the last deadline is after the year 9999"
   }
