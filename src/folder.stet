@@ -84,6 +84,9 @@ pub fn visit(path: Path, request: Request? = none) -> Draft {
       and not asked.is_valid(was, now)
   }
 
+  // The visit finds no fault with the show, other than what loading it found.
+  claim if fails Problem(problem) { load failed Problem(problem) }
+
   file = LockedFile.of(io.Folder.open_to_edit(path))
   now = Clock.now()
   was = load(file)
@@ -104,6 +107,15 @@ fn load(file: LockedFile) -> Draft {
   claim never uses files except [LockedFile.read]
   claim if succeeds {
     any LockedFile.read returned bytes { decode(bytes) returned result }
+  }
+
+  // A show is only called missing if there's no file, and damaged if the file's own bytes are.
+  claim if fails Problem(problem) {
+    if problem is :no_show {
+      any LockedFile.read failed trouble { trouble.reason is :missing }
+    } else {
+      any LockedFile.read returned bytes { decode(bytes) failed _ }
+    }
   }
 
   bytes = file.read() catch io.Error { reason: :missing, .. } { fail Problem.no_show }
