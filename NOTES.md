@@ -10,6 +10,15 @@
 - **When is a deadline?** Here each turn has its own, fixed when the show is set up, so that it
   doesn't depend on when somebody happens to run the program.
 - **Who may answer for a painter?** Here, anyone who can write to the folder.
+- **Should time spent waiting for the folder count against a painter?** Here it does. A command
+  that's suspended while it has the lock, or `flock` run by anyone who can read the folder, holds up
+  every answer, and one sent in time is then refused as late. The alternative is to leave each
+  answer in a file of its own with its time, which means trusting that time.
+- **Should final wishes be accepted if the canvas given with them can't fit?** Here they are, since
+  the size may still change. So a slip such as `north:0-30` for `north:0-300` can't be taken back,
+  and the painter needs a smaller canvas or gets no space. The alternative is to refuse them.
+- **What if the file is swapped for a backup or another show?** Here that's trusted. A `watch` that's
+  running doesn't print a turn again, even if its place is now different. It could stop instead.
 
 ## Rules that must always hold
 1. I get exactly the place that I'd have got if we had all chosen in strict turn order, from the

@@ -58,14 +58,15 @@ umask 002. Keep it on a local disk, since a folder's lock may not reach other ma
   order, the final mark, and the size that was given or else the earlier one. No other answer
   changes.
 - The reason for each refusal of an answer is true, and a valid answer for a waiting turn is never
-  refused before its deadline. But if the turn already has a pass, or wishes and a size, then an
-  earlier turn's deadline may use it on those first, and the new answer is refused for that reason.
+  refused before its deadline. But if the turn already has wishes and a size, then an earlier turn's
+  deadline may use it on those first, and the new answer is refused for that reason.
 - An answer exits with 0 only after it's saved, and with 1 just when it's refused.
 
 **The folder**
 - The clock and the file are read after the folder's exclusive lock is taken, and that same lock is
   still held at the save. (The file can only be saved through the value that owns the lock.)
 - Whatever is saved reads back as the same show, answers and turns, and is never called damaged.
+- The file is only replaced when an answer or a turn has changed.
 
 **The plan**
 - A wall's rows go from left to right, and have each of its canvases once, at its own place.
@@ -81,11 +82,13 @@ given, and which names count as the same. They say nothing of a run that crashes
 - Which argument fills which option, and that a bad command line or a second `init` is refused.
 - All printed text. The plan is compared with a plain model's after generated answers, and the rest
   with examples.
-- When `watch` wakes.
+- That `status`, `plan` and `watch` advance the turns, and when `watch` wakes.
 - That commands at the same time act one after the other, even across a deadline, and that a kill, a
   power cut or a failing disk loses nothing that was reported. It's tested with one account only.
 
 ### Checked on every run
 The saved turns are worked out again from the saved answers, and a file that disagrees is refused.
 So is one that was edited to repeat a name, or to have a standard canvas that fits on no wall.
-That takes about 0.05 s for 5,000 turns, and 5 s for 50,000.
+The time grows with the number of walls, and with the square of the number of canvases. It's about
+0.02 s for 500 canvases on 20 walls, and under a second for 5,000 on 100. For 50,000 it's from ten
+seconds to minutes, and other commands wait meanwhile.
