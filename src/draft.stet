@@ -150,11 +150,6 @@ pub fn Draft.saved(self) -> Saved {
   Saved { show: @show, answers: @answers, outcomes: @outcomes, overdue_count: @overdue_count }
 }
 
-// Whether the two differ at most in the deadlines that they've seen pass.
-pub fn Draft.has_same_turns(self, other: Draft) -> Bool {
-  @show == other.show and @answers == other.answers and @outcomes == other.outcomes
-}
-
 // Works the outcomes out again from the answers, and returns none unless they're the saved ones.
 pub fn Draft.restore(saved: Saved) -> Draft? {
   proved require saved.show.is_sound()

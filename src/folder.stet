@@ -137,18 +137,25 @@ fn save(file: LockedFile, was: Draft, current: Draft) {
   claim never uses files except [LockedFile.save, LockedFile.sync]
   claim before LockedFile.save(_, bytes) { is_file_of(bytes, current) }
   claim if succeeds {
-    LockedFile.save returned _ or (current.has_same_turns(was) and LockedFile.sync returned _)
+    LockedFile.save returned _ or (has_no_news(was, current) and LockedFile.sync returned _)
   }
 
   // Looking at a show needs no room on the disk and no right to write, unless a turn moves on.
-  claim if current.has_same_turns(was) { LockedFile.save never called }
+  claim if has_no_news(was, current) { LockedFile.save never called }
 
-  if current.has_same_turns(was) {
+  if current.show == was.show
+      and current.answers == was.answers
+      and current.outcomes == was.outcomes {
     // The last writer may have been killed between its rename and its sync.
     file.sync()
   } else {
     file.save(encode(current))
   }
+}
+
+// The two differ at most in how many deadlines they've seen pass.
+spec fn has_no_news(was: Draft, current: Draft) -> Bool {
+  Saved { ..current.saved(), overdue_count: was.overdue_count } == was.saved()
 }
 
 // The bytes are the draft in JSON.
