@@ -318,7 +318,12 @@ pub fn Draft.hold_up(self, turn: Size) -> HoldUp {
   if is_as_wished(choose(@show, answer, taken), answer) { :earlier_turn } else { :room }
 }
 
-pub type Refusal = turn_is_used | wishes_are_final | off_the_wall | canvas_too_large
+pub type Refusal =
+  | turn_is_used
+  | wishes_are_final
+  | off_the_wall
+  | canvas_too_large
+  | wish_too_small(wish: Stretch, canvas: Canvas)
 
 // What each refusal tells the painter.
 pub spec fn Refusal.is_true(self, draft: Draft, turn: Size, answer: Answer) -> Bool {
@@ -331,7 +336,21 @@ pub spec fn Refusal.is_true(self, draft: Draft, turn: Size, answer: Answer) -> B
     :off_the_wall => any wish in answer.wishes { not is_part_of_wall(wish, show) }
     :canvas_too_large => answer.canvas is some(canvas)
       and every wall in show.walls { canvas.width > wall.length or canvas.height > wall.height }
+    :wish_too_small(wish, canvas) => answer.is_final
+      and not draft.answers[turn].is_final
+      and answer.canvas == canvas
+      and any rank in 0..answer.wishes.size {
+        answer.wishes[rank] == wish
+          and is_too_small(wish, canvas, show)
+          and every better in 0..rank { not is_too_small(answer.wishes[better], canvas, show) }
+      }
   }
+}
+
+// The wish is narrower than the canvas, or its wall is lower.
+spec fn is_too_small(wish: Stretch, canvas: Canvas, show: Show) -> Bool {
+  wish.right - wish.left < canvas.width
+    or (show.walls.get(wish.wall) is some(wall) and wall.height < canvas.height)
 }
 
 // The turn is still waiting, and its deadline hasn't come. Nor has an earlier deadline come that
@@ -359,6 +378,13 @@ fn Draft.refusal(self, turn: Size, answer: Answer) -> Refusal? {
   if not keeps_promise(@answers[turn], answer) { return :wishes_are_final }
   if not answer.wishes.all(wish => @show.has_stretch(wish)) { return :off_the_wall }
   if answer.canvas is some(canvas) and not @show.can_hold(canvas) { return :canvas_too_large }
+
+  // Only wishes that are about to become final are checked, since a size can still be corrected.
+  if answer.is_final and not @answers[turn].is_final and answer.canvas is some(canvas) {
+    too_small = answer.wishes.first_where(wish => not wish.can_hold(canvas))
+    if too_small is some(wish) { return :wish_too_small(wish, canvas) }
+  }
+
   none
 }
 

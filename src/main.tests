@@ -150,6 +150,170 @@ test "a refused answer changes nothing" with scenarios {
   })
 }
 
+fn expect_too_small(command: Str, turn_name: Str, wish: Str, canvas: Str) {
+  before = read_file("show/turns.json")
+  expect_refusal(
+    command,
+    "{turn_name}: {wish} can't hold a {canvas} canvas, so these wishes can't be made final",
+  )
+  expect read_file("show/turns.json") == before
+}
+
+// Writes a show of one round, as it was saved before final wishes were checked.
+fn write_earlier_show(answers: [Str], outcomes: [Str]) {
+  write_file(
+    "show/turns.json",
+    `{"show":{"walls":["north:600x300","south:400x250"],"painters":["Ann","Bob","Cy"],"rounds":1,`
+      + `"gap":10,"standard_canvas":"80x60","first_deadline":"2099-03-01T18:00:00.000Z",`
+      + `"turn_time":86400},"answers":[`
+      + answers.join(",")
+      + `],"outcomes":[`
+      + outcomes.join(",")
+      + `],"overdue_count":0}`
+      + "\n",
+  )
+}
+
+const no_answer = `{"wishes":[],"is_final":false}`
+
+test "wishes can't be made final unless each holds the canvas" with scenarios {
+  at_noon(() => {
+    write_earlier_show([no_answer; 3], [`"waiting"`; 3])
+    expect_too_small(
+      "wish Ann 1 north:0-30 --final --canvas 100x80",
+      "Ann, round 1",
+      "north:0-30",
+      "100x80",
+    )
+    expect_reply(
+      "wish Ann 1 north:0-100 --final --canvas 100x300",
+      "Ann, round 1: hangs at north:0-100 (wish 1)",
+    )
+    expect_too_small(
+      "wish Bob 1 north:300-600 south --final --canvas 100x251",
+      "Bob, round 1",
+      "south:0-400",
+      "100x251",
+    )
+    expect_reply(
+      "wish Cy 1 north:0-30 --canvas 100x80",
+      "Cy, round 1: waiting for a wish or a size that has room; canvas 100x80; wishes north:0-30",
+    )
+    expect_too_small(
+      "wish Cy 1 south north:200-299 north:400-450 --final",
+      "Cy, round 1",
+      "north:200-299",
+      "100x80",
+    )
+
+    // The standard canvas, which is 80 wide, doesn't count.
+    expect_reply(
+      "wish Bob 1 north:300-330 --final",
+      "Bob, round 1: waiting for a canvas size; final wishes north:300-330",
+    )
+    expect_reply(
+      "wish Bob 1 north:300-330 --final --canvas 100x80",
+      "Bob, round 1: waiting for a wish or a size that has room; canvas 100x80; final wishes north:300-330",
+    )
+  })
+}
+
+test "an earlier show whose final wishes are too small runs as before" with scenarios {
+  at_noon(() => {
+    write_earlier_show(
+      [
+        `{"wishes":[{"wall":0,"left":0,"right":100,"height":300}],"is_final":false,"canvas":"100x80"}`,
+        `{"wishes":[{"wall":0,"left":300,"right":330,"height":300}],"is_final":true,"canvas":"100x80"}`,
+        no_answer,
+      ],
+      [
+        `{"used":{"rank":0,"place":{"wall":0,"left":0,"right":100,"height":80}}}`,
+        `"waiting"`,
+        `"waiting"`,
+      ],
+    )
+
+    // This wish is merely taken.
+    expect_reply(
+      "wish Cy 1 north:0-150 --final --canvas 100x80",
+      "Cy, round 1: waiting for a wish or a size that has room; canvas 100x80; final wishes north:0-150",
+    )
+
+    set_clock(time.parse("2099-03-02T18:00:00Z") else panic("it's a valid time"))
+    expect run_command("show plan").stdout.ends_with("Bob, round 1: no room by the deadline\n")
+  })
+}
+
+test "the size that's given with final wishes counts, and not the earlier one" with scenarios {
+  with_show(() => {
+    expect run_command("show canvas Ann 1 30x80").exit_code == 0
+    expect_too_small(
+      "wish ann 1 NORTH:0-30 --final --canvas 31x80",
+      "Ann, round 1",
+      "north:0-30",
+      "31x80",
+    )
+
+    expect run_command("show canvas Ann 1 100x80").exit_code == 0
+    expect_reply(
+      "wish Ann 1 north:0-30 --final --canvas 30x80",
+      "Ann, round 1: hangs at north:0-30 (wish 1)",
+    )
+  })
+}
+
+test "final wishes take any new size, and a painter with a size can pass" with scenarios {
+  with_show(() => {
+    expect run_command("show wish Ann 1 north:0-30 --final").exit_code == 0
+    expect_reply(
+      "canvas Ann 1 100x80",
+      "Ann, round 1: waiting for a wish or a size that has room; canvas 100x80; final wishes north:0-30",
+    )
+    expect_reply("canvas Ann 1 30x80", "Ann, round 1: hangs at north:0-30 (wish 1)")
+
+    expect run_command("show wish Bob 1 south:0-30 --canvas 100x80").exit_code == 0
+    expect_reply("pass Bob 1", "Bob, round 1: passed")
+  })
+}
+
+test "any other reason to refuse comes before a wish that's too small" with scenarios {
+  with_show(() => {
+    slip = "north:0-30 --final --canvas"
+    expect_refusal("wish Ann 1 east {slip} 100x80", "there's no wall called east")
+    expect_refusal(
+      "wish Ann 1 north:0-20 south:0-301 {slip} 100x80",
+      "Ann, round 1: a wish runs past the end of its wall",
+    )
+    expect_refusal("wish Ann 1 {slip} 401x80", "Ann, round 1: the canvas doesn't fit on any wall")
+
+    expect run_command("show wish Bob 1 south --final").exit_code == 0
+    expect_refusal(
+      "wish Bob 1 {slip} 100x80",
+      "Bob, round 1: the wishes are final; you can still give a canvas size, or pass",
+    )
+
+    wait(1h)
+    expect_refusal(
+      "wish Ann 1 {slip} 100x80",
+      "Ann, round 1: the turn is already used: hangs at north:0-50 (first free space, standard canvas)",
+    )
+  })
+}
+
+test "wishes that are refused as too small still advance the turns" with scenarios {
+  with_show(() => {
+    wait(1h)
+    expect_refusal(
+      "wish Bob 1 south:0-30 --final --canvas 100x80",
+      "Bob, round 1: south:0-30 can't hold a 100x80 canvas, so these wishes can't be made final",
+    )
+
+    set_clock(noon)  // From here, only a fallback that was saved can show.
+    status = run_command("show status").stdout
+    expect status.contains("hangs at north:0-50") and status.count("waiting for wishes\n") == 3
+  })
+}
+
 test "a late answer is refused, even after the clock is set back" with scenarios {
   with_show(() => {
     for clock in [noon + 1h, noon] {
@@ -181,6 +345,7 @@ test "a show that init would refuse can't be made by editing the file" with scen
 table Concurrent | arguments: Str {
   ann_north      | "show wish Ann 1 north --canvas 100x80"
   ann_final      | "show wish Ann 1 south --final"
+  ann_narrow     | "show wish Ann 1 south:0-60 --final"
   ann_canvas     | "show canvas Ann 1 70x50"
   ann_pass       | "show pass Ann 1"
   bob_north      | "show wish Bob 1 north --canvas 90x60"

@@ -73,6 +73,20 @@ fn strict_plan(answers: [Answer], gap: Int) -> List<(Int, Int, Int)?> {
   plan
 }
 
+// Returns the wish that keeps an answer from making its wishes final.
+fn first_slip(was: Answer, next: Answer) -> Stretch? {
+  if was.is_final or not next.is_final { return none }
+
+  canvas = try next.canvas
+  for wish in next.wishes {
+    if wish.left + canvas.width > wish.right or canvas.height > wall_heights[wish.wall] {
+      return wish
+    }
+  }
+
+  none
+}
+
 fn finished_plan(take draft: Draft) -> List<(Int, Int, Int)?> {
   draft.catch_up(hour(turn_count))
   expect not draft.outcomes.has(:waiting)
@@ -166,17 +180,20 @@ test "the plan is that of strict turn order" (gap: Gap, promises: [Wish?; 6], st
       }
     }
 
+    slip = first_slip(accepted[turn], answer)
     draft.accept(turn, answer, hour(hours)) catch refusal {
-      expect if refusal is :wishes_are_final {
-        accepted[turn].is_final
-      } else {
-        refusal is :turn_is_used and draft.outcomes[turn] is :used(_)
+      expect match refusal {
+        :wishes_are_final => accepted[turn].is_final
+        :turn_is_used => draft.outcomes[turn] is :used(_)
+        :wish_too_small(wish, canvas) =>
+          slip == wish and answer.canvas == canvas and draft.outcomes[turn] is :waiting
+        :off_the_wall | :canvas_too_large => false
       }
 
       continue
     }
 
-    expect hours <= turn
+    expect hours <= turn and slip is none
     accepted[turn] = answer
   }
 

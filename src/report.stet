@@ -9,7 +9,7 @@ import ./space { Stretch }
 fn time_text(moment: Moment, local: Zone) -> Text { local.format("%Y-%m-%d %H:%M:%S %Z", moment) }
 
 // This is the form that a wish is typed in.
-fn stretch_text(show: Show, stretch: Stretch) -> Text {
+pub fn stretch_text(show: Show, stretch: Stretch) -> Text {
   "{show.walls[stretch.wall].name}:{stretch.left}-{stretch.right}"
 }
 

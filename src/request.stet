@@ -51,23 +51,25 @@ pub type Refused =
   | no_painter(name: Text)
   | no_round(round: Int, last: Int)
   | no_wall(name: Text)
-  | in_turn(refusal: Refusal, turn_name: Text, turn_state: Text)
+  | in_turn(refusal: Refusal, turn_name: Text, explanation: Text)
 
 pub fn Refused.reason(self) -> Text {
   match self {
     :no_painter(name) => "there's no painter called {name}"
     :no_round(round, last) => "there's no round {round}; the last is {last}"
     :no_wall(name) => "there's no wall called {name}"
-    :in_turn(refusal, turn_name, turn_state) => "{turn_name}: {explain(refusal, turn_state)}"
+    :in_turn(_, turn_name, explanation) => "{turn_name}: {explanation}"
   }
 }
 
-fn explain(refusal: Refusal, turn_state: Str) -> Text {
+fn explain(refusal: Refusal, draft: Draft, turn: Size) -> Text {
   match refusal {
-    :turn_is_used => "the turn is already used: {turn_state}"
+    :turn_is_used => "the turn is already used: {report.turn_state(draft, turn)}"
     :wishes_are_final => "the wishes are final; you can still give a canvas size, or pass"
     :off_the_wall => "a wish runs past the end of its wall"
     :canvas_too_large => "the canvas doesn't fit on any wall"
+    :wish_too_small(wish, canvas) => "{report.stretch_text(draft.show, wish)} can't hold"
+      + " a {canvas} canvas, so these wishes can't be made final"
   }
 }
 
@@ -215,10 +217,6 @@ pub fn Request.submit(self, edit draft: Draft, now: Moment) {
   turn = @turn(draft.show)
   answer = @change.applied_to(draft.answers[turn], draft.show)
   draft.accept(turn, answer, now) catch refusal {
-    fail Refused.in_turn(
-      refusal,
-      report.turn_name(draft.show, turn),
-      report.turn_state(draft, turn),
-    )
+    fail Refused.in_turn(refusal, report.turn_name(draft.show, turn), explain(refusal, draft, turn))
   }
 }

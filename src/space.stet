@@ -41,6 +41,11 @@ pub fn parse_pair(text: Str, separator: u8) -> (Cm, Cm)? {
 // Part of a wall, from floor to ceiling. `wall` is the wall's position in the show's list.
 pub data Stretch { wall: Size, left: Cm, right: Cm, height: Cm }
 
+// Whether the canvas would fit if nothing else were on the wall.
+pub fn Stretch.can_hold(self, canvas: Canvas) -> Bool {
+  canvas.width <= @right - @left and canvas.height <= @height
+}
+
 // Whether there's at least `gap` of bare wall between the two, or they're on different walls.
 pub fn are_apart(a: Stretch, b: Stretch, gap: Cm) -> Bool {
   a.wall != b.wall or a.right + gap <= b.left or b.right + gap <= a.left
