@@ -59,6 +59,20 @@ pub spec fn keeps_final_wishes(was: Draft, now: Draft) -> Bool {
   }
 }
 
+// If a turn has a size, or had one, each wish that has just become final has a place for that
+// canvas on an empty wall.
+pub spec fn new_final_wishes_have_room(was: Draft, now: Draft) -> Bool {
+  every turn, answer in now.answers {
+    if answer.is_final
+        and not was.answers[turn].is_final
+        and (answer.canvas else was.answers[turn].canvas) is some(canvas) {
+      every wish in answer.wishes {
+        is_on_wall(wish, now.show) and any left: Cm { space.fits(canvas, wish, left, [], 0) }
+      }
+    }
+  }
+}
+
 pub spec fn keeps_used_turns(was: Draft, now: Draft) -> Bool {
   now.show == was.show and every turn, outcome in was.outcomes {
     outcome is :waiting
@@ -403,6 +417,17 @@ pub fn Draft.accept(edit self, turn: Size, take answer: Answer, now: Moment) {
   claim if fails reason { reason.is_true(self, turn, old answer) }
   claim if (old self).is_open(turn, now) {
     succeeds == every reason: Refusal { not reason.is_true(old self, turn, old answer) }
+  }
+
+  // A wish is only called too small if there's no other reason.
+  claim if fails :wish_too_small(_, _) {
+    every other: Refusal {
+      other is :wish_too_small(_, _) or not other.is_true(self, turn, old answer)
+    }
+  }
+
+  claim if old answer.canvas is not none or old @answers[turn].canvas is none {
+    new_final_wishes_have_room(old self, self)
   }
 
   claim counts_overdue_turns(old self, self, now)

@@ -53,6 +53,8 @@ pub fn visit(path: Path, request: Request? = none) -> Draft {
     last load returned loaded and draft.keeps_final_wishes(loaded, next)
   }
 
+  claim before save(_, was, next) { draft.new_final_wishes_have_room(was, next) }
+
   // The only answer that changes is the one that was asked for, and only the clock closes turns.
   claim before save(_, was, next) {
     last Clock.now returned now

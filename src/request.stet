@@ -1,5 +1,5 @@
 // A painter's command, in the names that they typed.
-import ./draft { Answer, Draft, Refusal }
+import ./draft { Answer, Draft, Refusal, new_final_wishes_have_room }
 import ./report
 import ./show { Show, is_same_name }
 import ./space { Canvas, Cm, Stretch }
@@ -213,6 +213,7 @@ pub fn Request.submit(self, edit draft: Draft, now: Moment) {
   claim if fails { draft.answers == old draft.answers }
   claim if fails refused { refused.is_true(self, draft) }
   claim if @is_valid(old draft, now) { succeeds }
+  claim new_final_wishes_have_room(old draft, draft)
 
   turn = @turn(draft.show)
   answer = @change.applied_to(draft.answers[turn], draft.show)
