@@ -29,13 +29,20 @@ painter's name is the round. A wish is a whole wall or a stretch of one, and wis
   or else the first free space on the walls, in the order they were listed. With no size, it gets
   the standard canvas. If there's no room, nothing is hung.
 - **Final wishes** can't be changed, and the canvas goes nowhere else, even at the deadline. The
-  painter can still give a size, or pass.
+  painter can still give a size, or pass. If the turn has a size, making wishes final is refused
+  when any of them is narrower than the canvas, or on a wall that's lower. **Final wishes that are
+  given before a size can't be checked, or corrected later,** so give the size first if you can.
 - **Early.** A turn doesn't wait for earlier ones if their wishes are all final, and lie at least
   the gap away from the place that it would get. So any saved answer may be acted on at once.
 
 The exit code is 0 for success, 1 if the answer or a second `init` was refused, 2 for a bad command
 line, and 3 for trouble with the folder or the output. After 3 or a crash, an answer may or may not
 have been saved: look at `status`, or send it again, which can't use a second turn.
+
+An answer counts from when it gets the folder's lock, and not from when you send it. A suspended
+command, or anything else that holds the lock, can make your answer late.
+
+If you swap the folder's turns.json for a backup, it's trusted. Start `watch` again afterwards.
 
 To share the folder among several accounts, give it their group and mode 2775, and run `init` with
 umask 002. Keep it on a local disk, since a folder's lock may not reach other machines.
@@ -57,6 +64,10 @@ umask 002. Keep it on a local disk, since a folder's lock may not reach other ma
 - An accepted answer is saved for the painter and round that were named, with those wishes in that
   order, the final mark, and the size that was given or else the earlier one. No other answer
   changes.
+- If a turn has a size, its wishes only become final when each could hold that canvas on an empty
+  wall. A refusal for this is about the first wish that can't, and comes only if there's no other
+  reason.
+- A refused answer leaves every saved answer as it was.
 - The reason for each refusal of an answer is true, and a valid answer for a waiting turn is never
   refused before its deadline. But if the turn already has wishes and a size, then an earlier turn's
   deadline may use it on those first, and the new answer is refused for that reason.
@@ -82,6 +93,7 @@ given, and which names count as the same. They say nothing of a run that crashes
 - Which argument fills which option, and that a bad command line or a second `init` is refused.
 - All printed text. The plan is compared with a plain model's after generated answers, and the rest
   with examples.
+- That a file from before final wishes were checked still opens, and runs as it did.
 - That `status`, `plan` and `watch` advance the turns, and when `watch` wakes.
 - That commands at the same time act one after the other, even across a deadline, and that a kill, a
   power cut or a failing disk loses nothing that was reported. It's tested with one account only.
