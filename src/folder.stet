@@ -72,6 +72,9 @@ pub fn visit(path: Path, request: Request? = none) -> Draft {
     last load returned was and last Clock.now returned now and asked.is_recorded(was, result, now)
   }
 
+  // With only one save, a refused answer can't have been saved by another.
+  claim save.calls.size <= 1
+
   // A refusal is true of the saved turns, and a valid request is never refused.
   claim if fails Refused(refused) {
     request is some(asked) and any save(_, was, next) returned _ {
