@@ -9,25 +9,29 @@ None.
 2. My canvas is wholly on its wall, and never overlaps another or comes closer than the gap.
 3. My turn is used once. After that, neither it nor the answer that it used ever changes.
 4. An answer that races with the deadline either counts, or is refused and I'm told so.
-5. Before my deadline, my turn is only used on a wish of mine with my own canvas, or because I passed.
+5. Before my deadline, my turn is only used on a wish of mine with my own canvas, on the nearest
+   place of a work that I marked `--or-nearest`, or because I passed.
 6. Final wishes stay final, and my canvas goes nowhere else.
 7. What I was told is saved stays saved, through a crash, a power cut or somebody else's command.
-8. What's saved is what I typed, for the turn that I named. If it's refused, the reason is true, and
-   my earlier answer is as it was.
+8. What's saved is what I typed, for the turn or the work that I named. If it's refused, the reason
+   is true, and my earlier answer and my list are as they were.
 9. Every show that the program has saved, in this version or an earlier one, still opens, with the
-   same turns and the same plan.
+   same turns and the same plan, and can take works.
 10. The plan has my canvas once, at its place, and what it calls free has room.
 11. If I've given my size, my wishes only become final when each of them could hold my canvas on an
     empty wall.
+12. Each of my works hangs at most once, at its own size, and never once I've withdrawn it.
+13. A turn that uses my list gets the work and the place that strict turn order gives, from my list
+    as it stood when the turn was used. No later change to the list alters a used turn.
 
 ## Other rules
 - Lengths are whole centimetres, up to 1,000,000,000, and a show has up to 1,000 rounds.
 - The gap is between canvases on one wall. A canvas may touch the end of a wall or of a wish.
 - Anyone who can write to the folder may answer for any painter.
 - Each turn has its own deadline, which is fixed at `init`.
-- The fallback is the painter's wishes, and then the first free space unless they're final. It uses
-  the standard canvas if they gave no size.
-- A complete saved answer may be used before its own deadline.
+- Unless a turn uses the list, the fallback is the painter's wishes, and then the first free space
+  unless they're final. It uses the standard canvas if they gave no size.
+- A complete saved answer, or a listed work, may be used before its turn's deadline.
 - An answer counts by the time at which it gets the folder's lock. At the deadline itself, it's late.
 - A clock that's set back reopens nothing. One that's set forward closes turns for good.
 - "Final" fixes the stretches and not the size, which stays open until the turn is used.
@@ -45,6 +49,15 @@ None.
 - Looking at a show needs no right to write and no room on the disk, unless a turn is due its
   fallback. Then the command ends with 3, since it never reports what it couldn't save.
 - Names are matched without regard to case, and can't hold a colon or start with a dash.
+- Titles follow the same rules, but may hold a colon. `work` with any other title is a bad command
+  line. Replacing a work takes the title's new spelling.
+- A work that hangs stays on the list. A title that's withdrawn and listed again goes to the end.
+- Withdrawing the last work empties the list, so the painter's waiting turns get the standard canvas
+  at their deadlines again.
+- A turn's own answer can't be taken back, so that turn never uses the list again.
+- A work's wishes may be too small for it, since they're never final.
+- A nearest place is in whole centimetres, like any other.
+- A painter with no turn left for the list can't add or replace a work, but can still withdraw one.
 - In the plan, a free stretch leaves out the gaps at its ends. Until the plan is final, a waiting
   turn may still take it.
 - Deadlines are shown in the reader's own time zone.
