@@ -88,6 +88,49 @@ fn leftmost_fit(canvas: Canvas, stretch: Stretch, taken: [Stretch], gap: Cm) -> 
   if left + canvas.width <= stretch.right { left } else { none }
 }
 
+// How far the canvas's centre is from the wish's, in half centimetres.
+pub spec fn off_centre(canvas: Canvas, left: Int, wish: Stretch) -> Int {
+  ((left + (left + canvas.width)) - (wish.left + wish.right)).abs()
+}
+
+// Of two left edges, `left` puts the canvas nearer to the wish, or as near and no further right.
+pub spec fn is_as_near(canvas: Canvas, left: Int, other: Int, wish: Stretch) -> Bool {
+  off_centre(canvas, left, wish) < off_centre(canvas, other, wish)
+    or (off_centre(canvas, left, wish) == off_centre(canvas, other, wish) and left <= other)
+}
+
+// Returns the left edge of the free place on `wall` whose centre is closest to the wish's.
+pub fn nearest_fit(canvas: Canvas, wall: Stretch, wish: Stretch, taken: [Stretch], gap: Cm) -> Cm? {
+  claim if result is some(left) { fits(canvas, wall, left, taken, gap) }
+  claim every x: Cm {
+    if fits(canvas, wall, x, taken, gap) {
+      result is some(left) and is_as_near(canvas, left, x, wish)
+    }
+  }
+
+  if canvas.height > wall.height { return none }
+
+  // This is twice the left edge that would centre the canvas, which may be half a centimetre.
+  aim: Int = wish.left + wish.right - canvas.width
+  neighbors = taken.filter(other => other.wall == wall.wall).sorted_by(other => other.left)
+  var best: Cm? = none, from: Int = wall.left
+
+  // There's a hole before each neighbor, and one after the last.
+  for at in 0..neighbors.size + 1 {
+    end = if at < neighbors.size { min(neighbors[at].left - gap, wall.right) } else { wall.right }
+    if from + canvas.width <= end {
+      left = aim.floor_div(2).clamp(from, end - canvas.width)
+      if not (best is some(held) and (2 * held - aim).abs() <= (2 * left - aim).abs()) {
+        best = left
+      }
+    }
+
+    if at < neighbors.size { from = max(from, neighbors[at].right + gap) }
+  }
+
+  best
+}
+
 // Where a canvas hangs. `rank` is the position, from 0, of the choice that it's in.
 pub data Spot { rank: Size, place: Stretch }
 

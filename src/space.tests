@@ -36,6 +36,30 @@ test "the first choice with room wins" {
   expect best_spot(canvas, [], [], 10) is none
 }
 
+fn nearest_edge(wish: Stretch, taken: [Stretch]) -> Cm? {
+  nearest_fit(canvas, stretch(0, 500), wish, taken, 10)
+}
+
+test "the nearest place is centred on the wish, as far as the wall allows" {
+  expect nearest_edge(stretch(200, 240), []) == 170
+  expect nearest_edge(stretch(0, 20), []) == 0
+  expect nearest_edge(stretch(480, 500), []) == 400
+}
+
+test "the nearest place may be on either side, and is the left one on a tie" {
+  taken = [stretch(200, 300)]
+  expect nearest_edge(stretch(200, 300), taken) == 90
+  expect nearest_edge(stretch(200, 301), taken) == 310
+  expect nearest_edge(stretch(200, 241), []) == 170
+}
+
+test "the nearest place skips holes that are too narrow" {
+  expect nearest_edge(stretch(60, 160), [stretch(170, 200), stretch(0, 50)]) == 60
+  expect nearest_edge(stretch(60, 160), [stretch(169, 200), stretch(0, 50)]) == 210
+  expect nearest_edge(stretch(60, 160), [stretch(109, 391)]) is none
+  expect nearest_edge(stretch(60, 160), [stretch(0, 500, wall: 1)]) == 60
+}
+
 expect Canvas.read("120x80") == Canvas { width: 120, height: 80 }
 
 expect Canvas.read(each("", "120", "x80", "0x80", "-1x80", "1.5x2", "1x2x3", "1x1000000001"))
