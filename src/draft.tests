@@ -1,8 +1,4 @@
-import ./samples { hour, sample_show }
-import ./space { Cm }
-
-fn north(left: Cm, right: Cm) -> Stretch { Stretch { wall: 0, left, right, height: 250 } }
-fn south(left: Cm, right: Cm) -> Stretch { Stretch { wall: 1, left, right, height: 200 } }
+import ./samples { hour, north, sample_show, south }
 
 // An answer with a canvas that's 100 wide.
 fn wishing(take wishes: List<Stretch>) -> Answer {

@@ -1,5 +1,6 @@
 import ./show { Show, Wall }
-import ./space { Canvas }
+import ./space { Canvas, Cm, Stretch }
+import ./work { Title, Work }
 
 pub fn hour(count: Int) -> Moment { Moment.epoch() + 1h * count }
 
@@ -17,4 +18,16 @@ pub fn sample_show() -> Show {
     first_deadline: hour(1),
     turn_time: 1h,
   }
+}
+
+pub fn north(left: Cm, right: Cm) -> Stretch { Stretch { wall: 0, left, right, height: 250 } }
+pub fn south(left: Cm, right: Cm) -> Stretch { Stretch { wall: 1, left, right, height: 200 } }
+
+// A work that's 100 wide.
+pub fn sample_work(
+  take title: Title,
+  take wishes: List<Stretch>,
+  or_nearest: Bool = false,
+) -> Work {
+  Work { title, canvas: Canvas { width: 100, height: 80 }, wishes, or_nearest }
 }

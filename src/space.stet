@@ -46,6 +46,10 @@ pub fn Stretch.can_hold(self, canvas: Canvas) -> Bool {
   canvas.width <= @right - @left and canvas.height <= @height
 }
 
+pub fn Canvas.outline(self, wall: Size, left: Cm) -> Stretch {
+  Stretch { wall, left, right: left + @width, height: @height }
+}
+
 // Whether there's at least `gap` of bare wall between the two, or they're on different walls.
 pub fn are_apart(a: Stretch, b: Stretch, gap: Cm) -> Bool {
   a.wall != b.wall or a.right + gap <= b.left or b.right + gap <= a.left
@@ -174,8 +178,7 @@ pub fn best_spot(canvas: Canvas, choices: [Stretch], taken: [Stretch], gap: Cm) 
 
   for rank, choice in choices {
     left = leftmost_fit(canvas, choice, taken, gap) else continue
-    place = Stretch { wall: choice.wall, left, right: left + canvas.width, height: canvas.height }
-    return Spot { rank, place }
+    return Spot { rank, place: canvas.outline(choice.wall, left) }
   }
 
   none
