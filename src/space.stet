@@ -135,8 +135,9 @@ pub fn nearest_fit(canvas: Canvas, wall: Stretch, wish: Stretch, taken: [Stretch
   best
 }
 
-// Where a canvas hangs. `rank` is the position, from 0, of the choice that it's in.
-pub data Spot { rank: Size, place: Stretch }
+// Where a canvas hangs. `rank` is the position, from 0, of the choice that it's in. If the canvas
+// is a listed work, `entry` is its position among the entries of the show's lists.
+pub data Spot { rank: Size, place: Stretch, entry: Size? = none }
 
 // The spot is the canvas's exact outline, in the choice that it names, and is free.
 pub spec fn is_free(
@@ -174,7 +175,7 @@ pub spec fn is_best(
 }
 
 pub fn best_spot(canvas: Canvas, choices: [Stretch], taken: [Stretch], gap: Cm) -> Spot? {
-  claim is_best(result, canvas, choices, taken, gap)
+  claim is_best(result, canvas, choices, taken, gap) and result?.entry is none
 
   for rank, choice in choices {
     left = leftmost_fit(canvas, choice, taken, gap) else continue

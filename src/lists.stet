@@ -1,0 +1,98 @@
+// The painters' lists of works. They share one list of entries, in the order that those were added.
+// An entry is never moved or removed, and keeps all its revisions. So a turn that's used can always
+// be worked out again, from the list as it stood at the time.
+import unicode
+import ./show { Show, is_same_name }
+import ./space { Spot, Stretch }
+import ./work { Work }
+
+// What an entry holds for the turns from `from_turn` on. It's none once the work is withdrawn.
+pub data Revision { from_turn: Size, work: Work? }
+
+// One position in a painter's list. Its revisions are oldest first.
+pub data Entry { painter: Size, revisions: List<Revision> }
+
+// The work as it now stands.
+pub fn Entry.work(self) -> read Work? { (try @revisions.last()).work }
+
+// The work as the turn sees it.
+pub fn Entry.work_in(self, turn: Size) -> read Work? {
+  (try @revisions.last_where(revision => revision.from_turn <= turn)).work
+}
+
+pub spec fn Entry.is_called(self, painter: Size, title: Str) -> Bool {
+  @painter == painter and @work() is some(work) and is_same_name(work.title, title)
+}
+
+pub fn find(entries: [Entry], painter: Size, title: Str) -> Size? {
+  claim match result {
+    some(at) => at < entries.size and entries[at].is_called(painter, title)
+    none => every entry in entries { not entry.is_called(painter, title) }
+  }
+
+  key = unicode.name_key(title)
+  entries.find_where(entry => {
+    entry.painter == painter and entry.work() is some(work) and unicode.name_key(work.title) == key
+  })
+}
+
+pub type Edit = put(Work) | withdraw(title: Text)
+
+pub fn Edit.title(self) -> Str {
+  match self {
+    :put(work) => work.title
+    :withdraw(title) => title
+  }
+}
+
+pub fn Edit.work(self) -> read Work? {
+  if self is :put(work) { work } else { none }
+}
+
+// The turns before `from_turn` go on seeing the list as it was.
+pub fn revise(edit entries: List<Entry>, painter: Size, change: Edit, from_turn: Size) {
+  revision = Revision { from_turn, work: change.work() }
+  match find(entries, painter, change.title()) {
+    some(at) => if entries[at].work() != change.work() { entries[at].revisions.push(revision) }
+    none => entries.push(Entry { painter, revisions: [revision] })
+  }
+}
+
+// Whether the turn's painter has anything on their list, hung or not.
+pub fn has_works(show: Show, entries: [Entry], turn: Size) -> Bool {
+  painter = show.painter_of(turn)
+  entries.any(entry => entry.painter == painter and entry.work_in(turn) is not none)
+}
+
+// Returns the work and the place that the turn gets from its painter's list. As with any other
+// turn, that doesn't depend on the time, and may be a fallback that has to wait for the deadline.
+// `taken` is what the turns before it have hung, and `hung` is the entries among those.
+pub fn choose(show: Show, entries: [Entry], turn: Size, hung: [Size], taken: [Stretch]) -> Spot? {
+  var is_hung = List.filled(entries.size, false)
+  for at in hung { is_hung[at] = true }
+
+  first_with_room(false, show, entries, turn, is_hung, taken)
+    else first_with_room(true, show, entries, turn, is_hung, taken)
+}
+
+// In the fallback, any work may go to its nearest place.
+fn first_with_room(
+  is_fallback: Bool,
+  show: Show,
+  entries: [Entry],
+  turn: Size,
+  is_hung: [Bool],
+  taken: [Stretch],
+) -> Spot? {
+  require is_hung.size == entries.size
+
+  painter = show.painter_of(turn)
+  for at, entry in entries {
+    if entry.painter != painter or is_hung[at] { continue }
+    work = entry.work_in(turn) else continue
+    spot = work.best_spot(is_fallback or work.or_nearest, show, taken) else continue
+    return Spot { ..spot, entry: at }
+  }
+
+  none
+}
