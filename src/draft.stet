@@ -1,13 +1,18 @@
 // The choosing itself: each turn's answer, and what became of it.
 import json { Json }
+import ./lists { Entry }
 import ./show { Show }
 import ./space { Canvas, Cm, Spot, Stretch }
+import ./work { Work }
 
 // What a painter has asked for in one turn. Wishes are best first.
 pub data Answer { wishes: List<Stretch> = [], is_final: Bool = false, canvas: Canvas? = none }
 
 // To pass is to wish, finally, for nothing.
 pub fn Answer.is_pass(self) -> Bool { @is_final and @wishes.is_empty() }
+
+// The turn has no answer of its own.
+pub fn Answer.is_blank(self) -> Bool { @wishes.is_empty() and not @is_final and @canvas is none }
 
 // A turn that's used has no spot if the painter passed, or if there was no room.
 pub type Outcome = waiting | used(Spot?)
@@ -16,22 +21,29 @@ pub fn Outcome.place(self) -> Stretch? {
   if self is :used(some(spot)) { spot.place } else { none }
 }
 
-// The lists have one item for each turn, in turn order.
+pub fn Outcome.entry(self) -> Size? {
+  if self is :used(some(spot)) { spot.entry } else { none }
+}
+
+// There's one answer and one outcome for each turn, in turn order.
 pub type Draft {
   pub readonly show: Show,
   pub readonly answers: List<Answer>,
   pub readonly outcomes: List<Outcome>,
+  pub readonly entries: List<Entry> = [],
   pub readonly overdue_count: Size = 0,  // how many turns have been seen to reach their deadline
 }
   claim @show.is_sound()
   claim @overdue_count <= @answers.size
   claim @answers.size == @outcomes.size == @show.painters.size * @show.rounds
-  claim follows_turn_order(@show, @answers, @outcomes)
+  claim lists.are_sound(@show, @entries)
+  claim follows_turn_order(@show, @answers, @entries, @outcomes)
+  claim sees_latest_lists(@answers, @entries, @outcomes)
   claim early_turns_are_safe(@answers, @outcomes, @show.gap)
   // No turn outlasts its deadline, and none gets the fallback before it.
   claim every turn in 0..@overdue_count { @outcomes[turn] is not :waiting }
-  claim gives_no_early_fallback(@answers, @outcomes, @overdue_count)
-  claim has_gone_as_far_as_it_can(@show, @answers, @outcomes)
+  claim gives_no_early_fallback(@answers, @entries, @outcomes, @overdue_count)
+  claim has_gone_as_far_as_it_can(@show, @answers, @entries, @outcomes)
   claim every answer in @answers {
     every wish in answer.wishes { is_part_of_wall(wish, @show) }
   }
@@ -80,16 +92,40 @@ pub spec fn keeps_used_turns(was: Draft, now: Draft) -> Bool {
   }
 }
 
-spec fn is_own_choice(found: Spot?, answer: Answer) -> Bool {
+// A list is never revised for a turn that might yet use it, without that turn seeing the revision.
+// Nor is a work revised once it hangs.
+spec fn sees_latest_lists(answers: [Answer], entries: [Entry], outcomes: [Outcome]) -> Bool {
+  answers.size == outcomes.size and every turn, outcome in outcomes {
+    (if outcome is :waiting and not answers[turn].is_final {
+      every entry in entries { entry.is_current_in(turn) }
+    })
+      and if outcome is :used(some(spot)) and spot.entry is some(at) {
+        at < entries.size and entries[at].is_current_in(turn)
+      }
+  }
+}
+
+spec fn is_own_choice(found: Spot?, answer: Answer, entries: [Entry], turn: Size) -> Bool {
   match found {
-    some(spot) => answer.canvas is not none and spot.rank < answer.wishes.size
+    some(spot) => if spot.entry is some(at) {
+      at < entries.size
+        and entries[at].work_in(turn) is some(work)
+        and (work.or_nearest or spot.rank < work.wishes.size)
+    } else {
+      answer.canvas is not none and spot.rank < answer.wishes.size
+    }
     none => answer.is_final and answer.wishes.size == 0
   }
 }
 
-spec fn gives_no_early_fallback(answers: [Answer], outcomes: [Outcome], overdue: Size) -> Bool {
+spec fn gives_no_early_fallback(
+  answers: [Answer],
+  entries: [Entry],
+  outcomes: [Outcome],
+  overdue: Size,
+) -> Bool {
   answers.size == outcomes.size and every turn in overdue..outcomes.size {
-    if outcomes[turn] is :used(found) { is_own_choice(found, answers[turn]) }
+    if outcomes[turn] is :used(found) { is_own_choice(found, answers[turn], entries, turn) }
   }
 }
 
@@ -97,18 +133,52 @@ spec fn hung_in(outcomes: [Outcome]) -> [Stretch] {
   outcomes.filter_map(outcome => if outcome is :used(some(spot)) { some(spot.place) } else { none })
 }
 
-// What a turn gets in strict order, when `taken` is what the turns before it have hung. It doesn't
-// depend on the time: a deadline only decides when to stop waiting for a different answer.
-spec fn is_strict_result(found: Spot?, show: Show, answer: Answer, taken: [Stretch]) -> Bool {
-  canvas = answer.canvas else show.standard_canvas
-  choices = if answer.is_final { answer.wishes } else { answer.wishes + show.whole_walls() }
-  space.is_best(found, canvas, choices, taken, show.gap)
+spec fn entries_in(outcomes: [Outcome]) -> [Size] {
+  outcomes.filter_map(outcome => if outcome is :used(some(spot)) { spot.entry } else { none })
 }
 
-spec fn follows_turn_order(show: Show, answers: [Answer], outcomes: [Outcome]) -> Bool {
+// The turn has no answer of its own, and its painter's list isn't empty.
+spec fn is_list_turn(show: Show, answer: Answer, entries: [Entry], turn: Size) -> Bool {
+  answer.wishes.size == 0
+    and not answer.is_final
+    and answer.canvas is none
+    and any entry in entries {
+      entry.painter == show.painter_of(turn) and entry.work_in(turn) is not none
+    }
+}
+
+// What a turn gets in strict order, after the outcomes of the turns before it. It doesn't depend on
+// the time: a deadline only decides when to stop waiting for a different answer.
+spec fn is_strict_result(
+  found: Spot?,
+  show: Show,
+  answer: Answer,
+  entries: [Entry],
+  turn: Size,
+  earlier: [Outcome],
+) -> Bool {
+  if is_list_turn(show, answer, entries, turn) {
+    lists.is_strict_result(found, show, entries, turn, entries_in(earlier), hung_in(earlier))
+  } else {
+    follows_answer(found, show, answer, hung_in(earlier))
+  }
+}
+
+spec fn follows_answer(found: Spot?, show: Show, answer: Answer, taken: [Stretch]) -> Bool {
+  canvas = answer.canvas else show.standard_canvas
+  choices = if answer.is_final { answer.wishes } else { answer.wishes + show.whole_walls() }
+  space.is_best(found, canvas, choices, taken, show.gap) and found?.entry is none
+}
+
+spec fn follows_turn_order(
+  show: Show,
+  answers: [Answer],
+  entries: [Entry],
+  outcomes: [Outcome],
+) -> Bool {
   answers.size == outcomes.size and every turn, outcome in outcomes {
     if outcome is :used(found) {
-      is_strict_result(found, show, answers[turn], hung_in(outcomes[..turn]))
+      is_strict_result(found, show, answers[turn], entries, turn, outcomes[..turn])
     }
   }
 }
@@ -129,10 +199,16 @@ spec fn stays_clear(answer: Answer, place: Stretch, gap: Cm) -> Bool {
 }
 
 // The turn is waiting, although it could have its own choice and no earlier turn could interfere.
-spec fn is_ready(show: Show, answers: [Answer], outcomes: [Outcome], turn: Int) -> Bool {
+spec fn is_ready(
+  show: Show,
+  answers: [Answer],
+  entries: [Entry],
+  outcomes: [Outcome],
+  turn: Int,
+) -> Bool {
   0 <= turn < answers.size == outcomes.size and outcomes[turn] is :waiting and any found: Spot? {
-    is_strict_result(found, show, answers[turn], hung_in(outcomes[..turn]))
-      and is_own_choice(found, answers[turn])
+    is_strict_result(found, show, answers[turn], entries, turn, outcomes[..turn])
+      and is_own_choice(found, answers[turn], entries, turn)
       and every earlier in 0..turn {
         if found is some(spot) and outcomes[earlier] is :waiting {
           stays_clear(answers[earlier], spot.place, show.gap)
@@ -141,8 +217,13 @@ spec fn is_ready(show: Show, answers: [Answer], outcomes: [Outcome], turn: Int) 
   }
 }
 
-spec fn has_gone_as_far_as_it_can(show: Show, answers: [Answer], outcomes: [Outcome]) -> Bool {
-  every turn in 0..outcomes.size { not is_ready(show, answers, outcomes, turn) }
+spec fn has_gone_as_far_as_it_can(
+  show: Show,
+  answers: [Answer],
+  entries: [Entry],
+  outcomes: [Outcome],
+) -> Bool {
+  every turn in 0..outcomes.size { not is_ready(show, answers, entries, outcomes, turn) }
 }
 
 pub fn Draft.new(take show: Show) -> Draft {
@@ -157,14 +238,28 @@ pub fn Draft.new(take show: Show) -> Draft {
 }
 
 // A draft as it's kept in the folder.
-pub data Saved { show: Show, answers: List<Answer>, outcomes: List<Outcome>, overdue_count: Size }
+pub data Saved {
+  show: Show,
+  answers: List<Answer>,
+  outcomes: List<Outcome>,
+  overdue_count: Size,
+  entries: List<Entry> = [],
+}
+
 pub Saved is Json { is_saved = true }
 
 pub fn Draft.saved(self) -> Saved {
-  Saved { show: @show, answers: @answers, outcomes: @outcomes, overdue_count: @overdue_count }
+  Saved {
+    show: @show,
+    answers: @answers,
+    outcomes: @outcomes,
+    overdue_count: @overdue_count,
+    entries: @entries,
+  }
 }
 
-// Works the outcomes out again from the answers, and returns none unless they're the saved ones.
+// Works the outcomes out again from the answers and the lists, and returns none unless they're the
+// saved ones.
 pub fn Draft.restore(saved: Saved) -> Draft? {
   proved require saved.show.is_sound()
   claim if result is some(draft) { draft.saved() == saved }
@@ -174,13 +269,16 @@ pub fn Draft.restore(saved: Saved) -> Draft? {
     if draft.saved() == saved { result == draft }
   }
 
-  Saved { show, answers, outcomes, overdue_count } = saved
+  Saved { show, answers, outcomes, overdue_count, entries } = saved
   if answers.size != show.turn_count() or overdue_count > answers.size { return none }
   if not answers.all(answer => answer.wishes.all(wish => show.has_stretch(wish))) { return none }
+  if not lists.check(show, entries) { return none }
 
   var derived = List.filled(answers.size, Outcome.waiting)
-  advance(show, answers, edit derived, overdue_count)
-  restored = Draft { show, answers, outcomes: derived, overdue_count }
+  advance(show, answers, entries, edit derived, overdue_count)
+  if not has_no_stale_list(answers, entries, derived) { return none }
+
+  restored = Draft { show, answers, outcomes: derived, entries, overdue_count }
   prove every draft: Draft {
     if draft.saved() == saved { draft.outcomes == restored.outcomes }
   } by {
@@ -190,20 +288,59 @@ pub fn Draft.restore(saved: Saved) -> Draft? {
   if restored.outcomes == outcomes { restored } else { none }
 }
 
+// Returns the first turn that's waiting and could still go anywhere, or else the number of turns.
+// It holds up every later canvas, so each turn that has used a list comes before it.
+fn first_open_turn(answers: [Answer], outcomes: [Outcome]) -> Size {
+  require answers.size == outcomes.size
+
+  for turn, outcome in outcomes {
+    if outcome is :waiting and not answers[turn].is_final { return turn }
+  }
+
+  outcomes.size
+}
+
+fn has_no_stale_list(answers: [Answer], entries: [Entry], outcomes: [Outcome]) -> Bool {
+  require answers.size == outcomes.size
+  claim result == sees_latest_lists(answers, entries, outcomes)
+
+  open = first_open_turn(answers, outcomes)
+  if open < outcomes.size and not entries.all(entry => entry.is_current_in(open)) { return false }
+  for turn, outcome in outcomes {
+    at = outcome.entry() else continue
+    if at >= entries.size or not entries[at].is_current_in(turn) { return false }
+  }
+
+  true
+}
+
+fn uses_list(show: Show, answer: Answer, entries: [Entry], turn: Size) -> Bool {
+  claim result == is_list_turn(show, answer, entries, turn)
+
+  answer.is_blank() and lists.has_works(show, entries, turn)
+}
+
+pub fn Draft.uses_list(self, turn: Size) -> Bool {
+  uses_list(@show, @answers[turn], @entries, turn)
+}
+
+// Returns the work that the turn has hung, if it took one from the list.
+pub fn Draft.work_of(self, turn: Size) -> read Work? {
+  @entries[try @outcomes[turn].entry()].work()
+}
+
 fn choose(show: Show, answer: Answer, taken: [Stretch]) -> Spot? {
-  claim is_strict_result(result, show, answer, taken)
+  claim follows_answer(result, show, answer, taken)
 
   choices = if answer.is_final { answer.wishes } else { answer.wishes + show.whole_walls() }
   space.best_spot(answer.canvas else show.standard_canvas, choices, taken, show.gap)
 }
 
 // Whether the painter asked for exactly this, so that it needs no fallback.
-fn is_as_wished(found: Spot?, answer: Answer) -> Bool {
-  if found is some(spot) {
-    answer.canvas is not none and spot.rank < answer.wishes.size
-  } else {
-    answer.is_pass()
-  }
+fn is_as_wished(found: Spot?, answer: Answer, entries: [Entry], turn: Size) -> Bool {
+  spot = found else return answer.is_pass()
+  at = spot.entry else return answer.canvas is not none and spot.rank < answer.wishes.size
+  entries[at].work_in(turn) is some(work) and (work.or_nearest or spot.rank < work.wishes.size)
 }
 
 // Whether a turn that has this answer, and is still waiting, might yet need the place or the gap
@@ -225,38 +362,51 @@ fn is_certain(found: Spot?, turn: Size, answers: [Answer], outcomes: [Outcome], 
 
 // Uses every turn that can be used, given how many are overdue. One pass is enough, since no turn
 // waits for a later one.
-fn advance(show: Show, answers: [Answer], edit outcomes: List<Outcome>, overdue_count: Size) {
+fn advance(
+  show: Show,
+  answers: [Answer],
+  entries: [Entry],
+  edit outcomes: List<Outcome>,
+  overdue_count: Size,
+) {
   require overdue_count <= answers.size == outcomes.size
-  proved require follows_turn_order(show, answers, outcomes)
+  proved require lists.are_sound(show, entries)
+  proved require follows_turn_order(show, answers, entries, outcomes)
   proved require early_turns_are_safe(answers, outcomes, show.gap)
-  proved require gives_no_early_fallback(answers, outcomes, overdue_count)
-  claim follows_turn_order(show, answers, outcomes)
+  proved require gives_no_early_fallback(answers, entries, outcomes, overdue_count)
+  claim follows_turn_order(show, answers, entries, outcomes)
   claim early_turns_are_safe(answers, outcomes, show.gap)
-  claim gives_no_early_fallback(answers, outcomes, overdue_count)
-  claim has_gone_as_far_as_it_can(show, answers, outcomes)
+  claim gives_no_early_fallback(answers, entries, outcomes, overdue_count)
+  claim has_gone_as_far_as_it_can(show, answers, entries, outcomes)
   claim every turn in 0..overdue_count { outcomes[turn] is not :waiting }
   claim every turn, outcome in old outcomes { outcome is :waiting or outcomes[turn] == outcome }
 
-  var taken = List<Stretch>()
+  var taken = List<Stretch>(), hung = List<Size>()
   for turn, answer in answers {
-    invariant taken == hung_in(outcomes[..turn])
+    invariant taken == hung_in(outcomes[..turn]) and hung == entries_in(outcomes[..turn])
 
     // Each turn that's used, early or not, keeps its strict result as this pass uses others.
-    invariant follows_turn_order(show, answers, outcomes)
+    invariant follows_turn_order(show, answers, entries, outcomes)
     invariant early_turns_are_safe(answers, outcomes, show.gap)
-    invariant every earlier in 0..turn { not is_ready(show, answers, outcomes, earlier) }
+    invariant every earlier in 0..turn { not is_ready(show, answers, entries, outcomes, earlier) }
     invariant every earlier in 0..min(turn, overdue_count) { outcomes[earlier] is not :waiting }
 
     if outcomes[turn] is :waiting {
-      found = choose(show, answer, taken)
-      is_due = turn < overdue_count or is_as_wished(found, answer)
+      found = if uses_list(show, answer, entries, turn) {
+        lists.choose(show, entries, turn, hung, taken)
+      } else {
+        choose(show, answer, taken)
+      }
+
+      is_due = turn < overdue_count or is_as_wished(found, answer, entries, turn)
       if is_due and is_certain(found, turn, answers, outcomes, show.gap) {
-        proof using_keeps_turn_order(show, answers, outcomes, turn, found)
+        proof using_keeps_turn_order(show, answers, entries, outcomes, turn, found)
         outcomes[turn] = :used(found)
       }
     }
 
     if outcomes[turn].place() is some(place) { taken.push(place) }
+    if outcomes[turn].entry() is some(at) { hung.push(at) }
   }
 }
 
@@ -264,15 +414,16 @@ fn advance(show: Show, answers: [Answer], edit outcomes: List<Outcome>, overdue_
 proof fn using_keeps_turn_order(
   show: Show,
   answers: [Answer],
+  entries: [Entry],
   outcomes: [Outcome],
   turn: Size,
   found: Spot?,
 ) {
   require turn < outcomes.size and outcomes[turn] is :waiting
-  require follows_turn_order(show, answers, outcomes)
+  require follows_turn_order(show, answers, entries, outcomes)
   require early_turns_are_safe(answers, outcomes, show.gap)
-  require is_strict_result(found, show, answers[turn], hung_in(outcomes[..turn]))
-  claim follows_turn_order(show, answers, outcomes.with_item_at(turn, :used(found)))
+  require is_strict_result(found, show, answers[turn], entries, turn, outcomes[..turn])
+  claim follows_turn_order(show, answers, entries, outcomes.with_item_at(turn, :used(found)))
 }
 
 // A turn becomes overdue when its deadline comes, and in no other way.
@@ -284,7 +435,7 @@ pub spec fn counts_overdue_turns(was: Draft, next: Draft, now: Moment) -> Bool {
 
 // Gives the fallback to each turn whose deadline has come. A clock that goes back reopens nothing.
 pub fn Draft.catch_up(edit self, now: Moment) {
-  claim @answers == old @answers
+  claim @answers == old @answers and @entries == old @entries
   claim counts_overdue_turns(old self, self, now)
   claim if @overdue_count == old @overdue_count { @outcomes == old @outcomes } by {
     timing_never_matters(old self, self)
@@ -295,41 +446,55 @@ pub fn Draft.catch_up(edit self, now: Moment) {
   }
 
   @overdue_count = max(@overdue_count, @show.overdue_count(now))
-  advance(@show, @answers, edit @outcomes, @overdue_count)
+  advance(@show, @answers, @entries, edit @outcomes, @overdue_count)
 }
 
 pub table HoldUp | words: Str {
   wishes         | "wishes"
   canvas         | "a canvas size"
   room           | "a wish or a size that has room"
+  work           | "a work that has room"
   earlier_turn   | "an earlier turn"
 }
 
 // Says why a waiting turn can't be used yet.
 pub fn Draft.hold_up(self, turn: Size) -> HoldUp {
   require turn < @answers.size and @outcomes[turn] is :waiting
-  claim match result {
-    :wishes => @answers[turn].wishes.size == 0
-    :canvas => @answers[turn].canvas is none
-    :room => @answers[turn].canvas is some(canvas)
-      and space.is_best(none, canvas, @answers[turn].wishes, hung_in(@outcomes[..turn]), @show.gap)
-    :earlier_turn => @outcomes[..turn].has(:waiting)
-      and @answers[turn].canvas is some(canvas)
-      and not space.is_best(
-        none,
-        canvas,
-        @answers[turn].wishes,
-        hung_in(@outcomes[..turn]),
-        @show.gap,
-      )
+  spec earlier = @outcomes[..turn]
+  claim if is_list_turn(@show, @answers[turn], @entries, turn) {
+    if lists.some_work_can_hang(@show, @entries, turn, entries_in(earlier), hung_in(earlier)) {
+      result is :earlier_turn and earlier.has(:waiting)
+    } else {
+      result is :work
+    }
+  } else {
+    match result {
+      :wishes => @answers[turn].wishes.size == 0
+      :canvas => @answers[turn].canvas is none
+      :room => @answers[turn].canvas is some(canvas)
+        and space.is_best(none, canvas, @answers[turn].wishes, hung_in(earlier), @show.gap)
+      :work => false
+      :earlier_turn => earlier.has(:waiting)
+        and @answers[turn].canvas is some(canvas)
+        and not space.is_best(none, canvas, @answers[turn].wishes, hung_in(earlier), @show.gap)
+    }
   }
 
   answer = @answers[turn]
-  if answer.wishes.is_empty() { return :wishes }
-  if answer.canvas is none { return :canvas }
+  is_from_list = @uses_list(turn)
+  if not is_from_list and answer.wishes.is_empty() { return :wishes }
+  if not is_from_list and answer.canvas is none { return :canvas }
 
   taken = @outcomes[..turn].filter_map(outcome => outcome.place())
-  if is_as_wished(choose(@show, answer, taken), answer) { :earlier_turn } else { :room }
+  found = if is_from_list {
+    hung = @outcomes[..turn].filter_map(outcome => outcome.entry())
+    lists.choose(@show, @entries, turn, hung, taken)
+  } else {
+    choose(@show, answer, taken)
+  }
+
+  if is_as_wished(found, answer, @entries, turn) { return :earlier_turn }
+  if is_from_list { :work } else { :room }
 }
 
 pub type Refusal =
@@ -368,12 +533,13 @@ spec fn is_too_small(wish: Stretch, canvas: Canvas, show: Show) -> Bool {
 }
 
 // The turn is still waiting, and its deadline hasn't come. Nor has an earlier deadline come that
-// could let it be used on the complete answer that its painter left before.
+// could let it be used on the complete answer, or the list, that its painter left before.
 pub spec fn Draft.is_open(self, turn: Size, now: Moment) -> Bool {
   turn < @outcomes.size
     and @outcomes[turn] is :waiting
     and now < @show.deadline(turn)
-    and (not is_complete(@answers[turn]) or now < @show.deadline(@overdue_count))
+    and (not (is_complete(@answers[turn]) or is_list_turn(@show, @answers[turn], @entries, turn))
+      or now < @show.deadline(@overdue_count))
 }
 
 spec fn is_complete(answer: Answer) -> Bool {
@@ -412,6 +578,7 @@ pub fn Draft.accept(edit self, turn: Size, take answer: Answer, now: Moment) {
 
   claim if succeeds { @answers == (old @answers).with_item_at(turn, old answer) }
   claim if fails { @answers == old @answers }
+  claim @entries == old @entries
 
   // Each reason for a refusal is true, and an answer is accepted just if none of them is.
   claim if fails reason { reason.is_true(self, turn, old answer) }
@@ -435,7 +602,16 @@ pub fn Draft.accept(edit self, turn: Size, take answer: Answer, now: Moment) {
   @catch_up(now)
   if @refusal(turn, answer) is some(reason) { fail reason }
   @answers[turn] = answer
-  advance(@show, @answers, edit @outcomes, @overdue_count)
+  advance(@show, @answers, @entries, edit @outcomes, @overdue_count)
+}
+
+// Changes a painter's list, and acts on it. The deadlines are applied first.
+pub fn Draft.change_list(edit self, painter: Size, change: lists.Edit, now: Moment) {
+  require painter < @show.painters.size
+
+  @catch_up(now)
+  lists.revise(edit @entries, painter, change, first_open_turn(@answers, @outcomes))
+  advance(@show, @answers, @entries, edit @outcomes, @overdue_count)
 }
 
 // No two canvases overlap, or come closer than the gap.
@@ -465,10 +641,11 @@ pub proof fn canvases_hang_where_they_may(draft: Draft, turn: Size, spot: Spot) 
   }
 }
 
-// The turns depend only on the accepted answers and on which deadlines have come, and not on when
-// the answers came or on which turns finished early. A finished plan depends on the answers alone.
+// The turns depend only on the accepted answers, the lists that they saw and which deadlines have
+// come, and not on when the answers came or on which turns finished early. A finished plan depends
+// on the answers and the lists alone.
 pub proof fn timing_never_matters(a: Draft, b: Draft) {
-  require a.show == b.show and a.answers == b.answers
+  require a.show == b.show and a.answers == b.answers and a.entries == b.entries
   require a.overdue_count == b.overdue_count
     or (not a.outcomes.has(:waiting) and not b.outcomes.has(:waiting))
   claim a.outcomes == b.outcomes
@@ -477,7 +654,10 @@ pub proof fn timing_never_matters(a: Draft, b: Draft) {
 }
 
 proof fn same_start(a: Draft, b: Draft, count: Size) {
-  require a.show == b.show and a.answers == b.answers and count <= a.outcomes.size
+  require a.show == b.show
+    and a.answers == b.answers
+    and a.entries == b.entries
+    and count <= a.outcomes.size
   require a.overdue_count == b.overdue_count
     or (not a.outcomes.has(:waiting) and not b.outcomes.has(:waiting))
   claim a.outcomes[..count] == b.outcomes[..count]

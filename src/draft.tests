@@ -1,4 +1,4 @@
-import ./samples { hour, north, sample_show, south }
+import ./samples { hour, north, sample_show, sample_work, south }
 
 // An answer with a canvas that's 100 wide.
 fn wishing(take wishes: List<Stretch>) -> Answer {
@@ -145,4 +145,72 @@ test "a turn that waits for an earlier one holds up later ones in its own right"
 
   draft.answer(0, Answer { ..draft.answers[0], canvas: Canvas { width: 150, height: 80 } })
   expect draft.at(1) == "south 0-100" and draft.at(2) == "south 110-210"
+}
+
+const ann = 0
+const bob = 1
+
+fn Draft.put(edit self, painter: Size, take work: Work) {
+  @change_list(painter, :put(work), hour(0))
+}
+
+fn Draft.title(self, turn: Size) -> Text { @work_of(turn)?.title else "" }
+
+test "a turn takes the first work that can hang, and skipped works stay for later turns" {
+  var draft = Draft.new(sample_show())
+  draft.put(bob, sample_work("Harbour", [north(0, 200)]))
+  draft.put(bob, sample_work("Dunes", [south(0, 300)]))
+  expect draft.hold_up(1) is :earlier_turn
+
+  draft.answer(0, wishing([north(0, 400)]))
+  expect draft.at(1) == "south 0-100" and draft.title(1) == "Dunes" and draft.hold_up(4) is :work
+
+  draft.catch_up(hour(5) - 1us)
+  expect draft.at(4) == "waiting"
+  draft.catch_up(hour(5))
+  expect draft.at(4) == "north 230-330" and draft.title(4) == "Harbour"
+}
+
+test "a turn's own answer comes before the list, even if it's only a size" {
+  var draft = Draft.new(sample_show())
+  draft.answer(0, Answer { canvas: Canvas { width: 30, height: 30 } })
+  draft.put(ann, sample_work("Dunes", [south(0, 300)]))
+  expect draft.hold_up(0) is :wishes
+
+  draft.catch_up(hour(6))
+  expect draft.at(0) == "north 0-30" and draft.title(0) == "" and draft.title(5) == "Dunes"
+}
+
+test "a turn never gets the standard canvas while the list has a work, even one that hangs" {
+  var draft = Draft.new(sample_show())
+  draft.put(ann, sample_work("Dunes", [south(0, 300)]))
+  draft.catch_up(hour(6))
+  expect draft.at(0) == "south 0-100" and draft.at(5) == "nothing"
+}
+
+test "a turn that uses the list may settle early, and holds up later ones until then" {
+  var draft = draft_with_promise([north(0, 200)])
+  draft.put(bob, sample_work("Harbour", [north(209, 400)]))
+  draft.put(bob, sample_work("Dunes", [north(210, 400)]))
+  draft.answer(2, wishing([south(0, 300)]))
+  expect draft.hold_up(1) is :earlier_turn and draft.at(2) == "waiting"
+
+  draft.change_list(bob, :withdraw("Harbour"), hour(0))
+  expect draft.at(0) == "waiting"
+    and draft.at(1) == "north 210-310"
+    and draft.at(2) == "south 0-100"
+}
+
+test "a change to the list comes after passed deadlines, and alters no used turn" {
+  var draft = Draft.new(sample_show())
+  draft.answer(0, Answer { wishes: [north(0, 400)], canvas: Canvas { width: 400, height: 80 } })
+  draft.put(bob, Work {
+    ..sample_work("Tall", [north(0, 400)]),
+    canvas: Canvas { width: 9, height: 250 },
+  })
+
+  draft.change_list(bob, :withdraw("Tall"), hour(2))
+  draft.change_list(bob, :put(sample_work("Dunes", [south(200, 300)])), hour(5))
+  expect draft.at(1) == "nothing" and draft.at(4) == "south 120-170"
+  expect Draft.restore(draft.saved())?.saved() == draft.saved()
 }

@@ -20,8 +20,46 @@ pub fn Entry.work_in(self, turn: Size) -> read Work? {
   (try @revisions.last_where(revision => revision.from_turn <= turn)).work
 }
 
+// The turn sees the entry's latest revision.
+pub fn Entry.is_current_in(self, turn: Size) -> Bool {
+  not (@revisions.last() is some(latest) and latest.from_turn > turn)
+}
+
 pub spec fn Entry.is_called(self, painter: Size, title: Str) -> Bool {
   @painter == painter and @work() is some(work) and is_same_name(work.title, title)
+}
+
+// Each wish is part of a wall, and no title could mean two of a painter's works.
+pub spec fn are_sound(show: Show, entries: [Entry]) -> Bool {
+  every second, entry in entries {
+    entry.painter < show.painters.size
+      and (every revision in entry.revisions {
+        if revision.work is some(work) {
+          every wish in work.wishes { show.has_stretch(wish) }
+        }
+      })
+      and every first in 0..second {
+        if entry.work() is some(work) { not entries[first].is_called(entry.painter, work.title) }
+      }
+  }
+}
+
+pub fn check(show: Show, entries: [Entry]) -> Bool {
+  claim result == are_sound(show, entries)
+
+  var seen = Set<(Size, Text)>()
+  for entry in entries {
+    if entry.painter >= show.painters.size { return false }
+    for revision in entry.revisions {
+      work = revision.work else continue
+      if not work.wishes.all(wish => show.has_stretch(wish)) { return false }
+    }
+
+    work = entry.work() else continue
+    if not seen.add((entry.painter, unicode.name_key(work.title))) { return false }
+  }
+
+  true
 }
 
 pub fn find(entries: [Entry], painter: Size, title: Str) -> Size? {
@@ -64,10 +102,74 @@ pub fn has_works(show: Show, entries: [Entry], turn: Size) -> Bool {
   entries.any(entry => entry.painter == painter and entry.work_in(turn) is not none)
 }
 
+// The entry's work, if it's on the turn's list and no earlier turn has hung it.
+spec fn unhung(show: Show, entries: [Entry], at: Int, turn: Size, hung: [Size]) -> Work? {
+  entry = entries.get(at) else return none
+  if entry.painter == show.painter_of(turn) and not hung.has(at) {
+    entry.work_in(turn)
+  } else {
+    none
+  }
+}
+
+// `found` is the first unhung work that has room, at its best spot. It's none only if none has.
+// In the fallback, any work may go to its nearest place.
+spec fn is_first_with_room(
+  found: Spot?,
+  is_fallback: Bool,
+  show: Show,
+  entries: [Entry],
+  turn: Size,
+  hung: [Size],
+  taken: [Stretch],
+) -> Bool {
+  (if found is some(spot) {
+    spot.entry is some(at)
+      and unhung(show, entries, at, turn, hung) is some(work)
+      and work.is_best(spot, show, taken)
+      and (is_fallback or work.or_nearest or spot.rank < work.wishes.size)
+  })
+    and every at in 0..entries.size {
+      if unhung(show, entries, at, turn, hung) is some(work)
+          and work.has_room(is_fallback or work.or_nearest, show, taken) {
+        found is some(spot) and spot.entry is some(first) and first <= at
+      }
+    }
+}
+
+pub spec fn some_work_can_hang(
+  show: Show,
+  entries: [Entry],
+  turn: Size,
+  hung: [Size],
+  taken: [Stretch],
+) -> Bool {
+  any at in 0..entries.size {
+    unhung(show, entries, at, turn, hung) is some(work)
+      and work.has_room(work.or_nearest, show, taken)
+  }
+}
+
+// The fallback only applies if no work can hang without it.
+pub spec fn is_strict_result(
+  found: Spot?,
+  show: Show,
+  entries: [Entry],
+  turn: Size,
+  hung: [Size],
+  taken: [Stretch],
+) -> Bool {
+  is_fallback = not some_work_can_hang(show, entries, turn, hung, taken)
+  is_first_with_room(found, is_fallback, show, entries, turn, hung, taken)
+}
+
 // Returns the work and the place that the turn gets from its painter's list. As with any other
 // turn, that doesn't depend on the time, and may be a fallback that has to wait for the deadline.
 // `taken` is what the turns before it have hung, and `hung` is the entries among those.
 pub fn choose(show: Show, entries: [Entry], turn: Size, hung: [Size], taken: [Stretch]) -> Spot? {
+  proved require are_sound(show, entries)
+  claim is_strict_result(result, show, entries, turn, hung, taken)
+
   var is_hung = List.filled(entries.size, false)
   for at in hung { is_hung[at] = true }
 
@@ -75,7 +177,6 @@ pub fn choose(show: Show, entries: [Entry], turn: Size, hung: [Size], taken: [St
     else first_with_room(true, show, entries, turn, is_hung, taken)
 }
 
-// In the fallback, any work may go to its nearest place.
 fn first_with_room(
   is_fallback: Bool,
   show: Show,
@@ -85,6 +186,7 @@ fn first_with_room(
   taken: [Stretch],
 ) -> Spot? {
   require is_hung.size == entries.size
+  proved require are_sound(show, entries)
 
   painter = show.painter_of(turn)
   for at, entry in entries {
