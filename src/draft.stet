@@ -329,6 +329,10 @@ pub fn Draft.work_of(self, turn: Size) -> read Work? {
   @entries[try @outcomes[turn].entry()].work()
 }
 
+pub fn Draft.turn_that_hung(self, entry: Size) -> Size? {
+  @outcomes.find_where(outcome => outcome.entry() == entry)
+}
+
 fn choose(show: Show, answer: Answer, taken: [Stretch]) -> Spot? {
   claim follows_answer(result, show, answer, taken)
 

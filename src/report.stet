@@ -5,12 +5,17 @@ import ./draft { Draft }
 import ./layout { Row }
 import ./show { Show }
 import ./space { Stretch }
+import ./work { How }
 
 fn time_text(moment: Moment, local: Zone) -> Text { local.format("%Y-%m-%d %H:%M:%S %Z", moment) }
 
 // This is the form that a wish is typed in.
 pub fn stretch_text(show: Show, stretch: Stretch) -> Text {
   "{show.walls[stretch.wall].name}:{stretch.left}-{stretch.right}"
+}
+
+fn wishes_text(show: Show, wishes: [Stretch]) -> Text {
+  wishes.map(wish => stretch_text(show, wish)).join(" ")
 }
 
 pub fn turn_name(show: Show, turn: Size) -> Text {
@@ -22,12 +27,26 @@ pub fn turn_state(draft: Draft, turn: Size) -> Text {
   answer = draft.answers[turn]
   match draft.outcomes[turn] {
     :waiting => waiting_state(draft, turn)
-    :used(none) => if answer.is_pass() { "passed" } else { "no room by the deadline" }
+    :used(none) if answer.is_pass() => "passed"
+    :used(none) if draft.uses_list(turn) => "no work to hang by the deadline"
+    :used(none) => "no room by the deadline"
+    :used(some(spot)) if draft.work_of(turn) is some(work) => {
+      how = how_text(work.how(spot.rank))
+      "hangs at {stretch_text(draft.show, spot.place)} ({how}): {work.title}"
+    }
     :used(some(spot)) => {
       how = if spot.rank < answer.wishes.size { "wish {spot.rank + 1}" } else { "first free space" }
       size = if answer.canvas is none { ", standard canvas" } else { "" }
       "hangs at {stretch_text(draft.show, spot.place)} ({how}{size})"
     }
+  }
+}
+
+fn how_text(how: How) -> Text {
+  match how {
+    :wish(rank) => "wish {rank + 1}"
+    :near_wish(rank) => "near wish {rank + 1}"
+    :first_free_space => "first free space"
   }
 }
 
@@ -41,11 +60,37 @@ fn waiting_state(draft: Draft, turn: Size) -> Text {
   if answer.canvas is some(canvas) { state.add("; canvas {canvas}") }
   if not answer.wishes.is_empty() {
     state.add(if answer.is_final { "; final wishes " } else { "; wishes " })
-    state.add(answer.wishes.map(wish => stretch_text(draft.show, wish)).join(" "))
+    state.add(wishes_text(draft.show, answer.wishes))
   }
 
   state
 }
+
+// Lists a painter's works in order, each with its place or its wishes.
+pub fn works(draft: Draft, painter: Size) -> Text {
+  var text = ""
+  for at, entry in draft.entries {
+    if entry.painter != painter { continue }
+    work = entry.work() else continue
+    state = if draft.turn_that_hung(at) is some(turn)
+        and draft.outcomes[turn].place() is some(place) {
+      "hangs at {stretch_text(draft.show, place)} in round {draft.show.round_of(turn)}"
+    } else {
+      option = if work.or_nearest { "; or nearest" } else { "" }
+      "not hung; wishes {wishes_text(draft.show, work.wishes)}{option}"
+    }
+
+    text.add("{work.title}, {work.canvas}: {state}\n")
+  }
+
+  text
+}
+
+const list_fallback = """
+  A turn with no answer of its own uses its painter's list of works instead, if that isn't empty.
+  At its deadline, if no work can hang, it takes the first unhung work that has a nearest place.
+  If none has, it hangs nothing. It never gets the standard canvas.
+  """
 
 pub fn status(draft: Draft, local: Zone) -> Text {
   show = draft.show
@@ -59,11 +104,13 @@ pub fn status(draft: Draft, local: Zone) -> Text {
     ])
   }
 
-  heading = """
+  var heading = """
     Walls: {show.walls.map(wall => "{wall}").join(", ")}. Gap: {show.gap}. All in centimetres.
     At its deadline, a turn gets its first wish that has room, or else the first free space.
     Final wishes get no other space. A turn with no size gets the standard canvas, {show.standard_canvas}.
     """
+  if draft.entries.any(entry => entry.work() is not none) { heading.add("\n{list_fallback}") }
+
   "{heading}\n\n{unicode.format_table(rows, [])}"
 }
 
@@ -78,7 +125,7 @@ pub fn plan(draft: Draft) -> Text {
 
   for position, wall in draft.show.walls {
     text.add("\n{wall.name}, {wall.length}x{wall.height}\n")
-    rows = layout.rows(draft, position).map(row => cells(draft.show, row))
+    rows = layout.rows(draft, position).map(row => cells(draft, row))
     text.add(unicode.format_table(rows, [:left, :right]))
   }
 
@@ -90,13 +137,14 @@ pub fn plan(draft: Draft) -> Text {
   if left_out.is_empty() { text } else { "{text}\nNot hung\n{left_out}" }
 }
 
-fn cells(show: Show, row: Row) -> List<Text> {
+fn cells(draft: Draft, row: Row) -> List<Text> {
   match row {
     :hung(turn, place) => [
       "",
       "{place.left}-{place.right}",
       "{place.right - place.left}x{place.height}",
-      turn_name(show, turn),
+      turn_name(draft.show, turn)
+        + if draft.work_of(turn) is some(work) { ": {work.title}" } else { "" },
     ]
     :free(left, right) => ["", "{left}-{right}", "free"]
   }
