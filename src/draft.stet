@@ -1,7 +1,7 @@
 // The choosing itself: each turn's answer, and what became of it.
 import json { Json }
-import ./lists { Entry }
-import ./show { Show }
+import ./lists { Edit, Entry }
+import ./show { Show, is_same_name }
 import ./space { Canvas, Cm, Spot, Stretch }
 import ./work { Work }
 
@@ -50,6 +50,7 @@ pub type Draft {
   claim every method {
     keeps_used_turns(old self, self) and keeps_final_wishes(old self, self)
   }
+  claim every method { keeps_used_lists(old self, self) }
 
 spec fn is_on_wall(stretch: Stretch, show: Show) -> Bool {
   stretch.wall < show.walls.size
@@ -89,6 +90,18 @@ pub spec fn keeps_used_turns(was: Draft, now: Draft) -> Bool {
   now.show == was.show and every turn, outcome in was.outcomes {
     outcome is :waiting
       or (now.outcomes[turn] == outcome and now.answers[turn] == was.answers[turn])
+  }
+}
+
+// A turn with no answer of its own still sees the list that it did. The exception is one that was
+// waiting and isn't overdue, which may instead see the list as it now stands.
+pub spec fn keeps_used_lists(was: Draft, now: Draft) -> Bool {
+  was.outcomes.size == now.outcomes.size and every turn, answer in now.answers {
+    if answer.is_blank() and not lists.look_the_same(was.entries, now.entries, turn) {
+      was.outcomes[turn] is :waiting
+        and turn >= now.overdue_count
+        and every entry in now.entries { entry.is_current_in(turn) }
+    }
   }
 }
 
@@ -609,11 +622,80 @@ pub fn Draft.accept(edit self, turn: Size, take answer: Answer, now: Moment) {
   advance(@show, @answers, @entries, edit @outcomes, @overdue_count)
 }
 
-// Changes a painter's list, and acts on it. The deadlines are applied first.
-pub fn Draft.change_list(edit self, painter: Size, change: lists.Edit, now: Moment) {
+pub table ListRefusal | words: Str {
+  off_the_wall        | "a wish runs past the end of its wall"
+  canvas_too_large    | "the canvas doesn't fit on any wall"
+  work_hangs          | "the work already hangs"
+  not_listed          | "there's no such work on the list"
+  no_turn_left        | "each turn is already used, or has its own answer"
+}
+
+// What each refusal tells the painter.
+pub spec fn ListRefusal.is_true(self, draft: Draft, painter: Size, change: Edit) -> Bool {
+  show = draft.show
+  match self {
+    :off_the_wall => change is :put(work)
+      and any wish in work.wishes { not is_part_of_wall(wish, show) }
+    :canvas_too_large => change is :put(work) and every wall in show.walls {
+      work.canvas.width > wall.length or work.canvas.height > wall.height
+    }
+    :work_hangs => any outcome in draft.outcomes {
+      outcome is :used(some(spot))
+        and spot.entry is some(at)
+        and at < draft.entries.size
+        and draft.entries[at].is_called(painter, change.title())
+    }
+    :not_listed => change is :withdraw(title)
+      and every entry in draft.entries { not entry.is_called(painter, title) }
+    :no_turn_left => change is :put(_) and every turn, answer in draft.answers {
+      if show.painter_of(turn) == painter {
+        draft.outcomes[turn] is :used(_) or not answer.is_blank()
+      }
+    }
+  }
+}
+
+fn Draft.list_refusal(self, painter: Size, change: Edit) -> ListRefusal? {
+  claim if result is some(reason) { reason.is_true(self, painter, change) }
+  claim if result is none {
+    every reason: ListRefusal { not reason.is_true(self, painter, change) }
+  }
+
+  listed = lists.find(@entries, painter, change.title())
+  if listed is some(at) and @turn_that_hung(at) is not none { return :work_hangs }
+  :put(work) = change else return if listed is none { :not_listed } else { none }
+
+  if not work.wishes.all(wish => @show.has_stretch(wish)) { return :off_the_wall }
+  if not @show.can_hold(work.canvas) { return :canvas_too_large }
+
+  has_turn_left = any turn, answer in @answers {
+    @show.painter_of(turn) == painter and @outcomes[turn] is :waiting and answer.is_blank()
+  }
+
+  if has_turn_left { none } else { :no_turn_left }
+}
+
+// Changes a painter's list, and acts on it. The deadlines are applied first, and stay applied even
+// if the change is refused.
+pub fn Draft.change_list(edit self, painter: Size, change: Edit, now: Moment) {
   require painter < @show.painters.size
+  claim @answers == old @answers
+  claim if succeeds {
+    lists.is_revised(old @entries, @entries, painter, change.title(), change.work())
+  }
+
+  claim if fails { @entries == old @entries }
+
+  // Each reason for a refusal is true, and a change is only accepted if none of them was.
+  claim if fails reason { reason.is_true(self, painter, change) }
+  claim if succeeds {
+    every reason: ListRefusal { not reason.is_true(old self, painter, change) }
+  }
+
+  claim counts_overdue_turns(old self, self, now)
 
   @catch_up(now)
+  if @list_refusal(painter, change) is some(reason) { fail reason }
   lists.revise(edit @entries, painter, change, first_open_turn(@answers, @outcomes))
   advance(@show, @answers, @entries, edit @outcomes, @overdue_count)
 }
@@ -643,6 +725,34 @@ pub proof fn canvases_hang_where_they_may(draft: Draft, turn: Size, spot: Spot) 
         and spot.place.right <= wish.right
     }
   }
+}
+
+// A work that hangs is on its own painter's list, and hasn't been withdrawn. It has the size that
+// the list gives it.
+pub proof fn works_hang_as_listed(draft: Draft, turn: Size, spot: Spot, at: Size) {
+  require turn < draft.outcomes.size and draft.outcomes[turn] == :used(some(spot))
+  require spot.entry == at
+  claim at < draft.entries.size and draft.entries[at].painter == draft.show.painter_of(turn)
+  claim draft.entries[at].work() is some(work)
+    and spot.place.right - spot.place.left == work.canvas.width
+    and spot.place.height == work.canvas.height
+}
+
+// No two of a painter's turns hang the same title.
+pub proof fn works_hang_once(draft: Draft, first: Size, second: Size) {
+  require first < second < draft.outcomes.size
+  require draft.show.painter_of(first) == draft.show.painter_of(second)
+  claim if draft.work_of(first) is some(a) and draft.work_of(second) is some(b) {
+    not is_same_name(a.title, b.title)
+  }
+}
+
+// A turn that uses the list hangs one of its works or nothing, and so never the standard canvas.
+// Any other turn leaves the list alone.
+pub proof fn only_list_turns_hang_works(draft: Draft, turn: Size, spot: Spot) {
+  require turn < draft.outcomes.size and draft.outcomes[turn] == :used(some(spot))
+  claim (spot.entry is not none)
+    == is_list_turn(draft.show, draft.answers[turn], draft.entries, turn)
 }
 
 // The turns depend only on the accepted answers, the lists that they saw and which deadlines have

@@ -1,3 +1,4 @@
+import ./work { Title }
 import ./samples { hour, north, sample_show, sample_work, south }
 
 // An answer with a canvas that's 100 wide.
@@ -202,7 +203,7 @@ test "a turn that uses the list may settle early, and holds up later ones until 
 }
 
 test "a change to the list comes after passed deadlines, and alters no used turn" {
-  var draft = Draft.new(sample_show())
+  var draft = Draft.new(Show { ..sample_show(), rounds: 3 })
   draft.answer(0, Answer { wishes: [north(0, 400)], canvas: Canvas { width: 400, height: 80 } })
   draft.put(bob, Work {
     ..sample_work("Tall", [north(0, 400)]),
@@ -213,4 +214,46 @@ test "a change to the list comes after passed deadlines, and alters no used turn
   draft.change_list(bob, :put(sample_work("Dunes", [south(200, 300)])), hour(5))
   expect draft.at(1) == "nothing" and draft.at(4) == "south 120-170"
   expect Draft.restore(draft.saved())?.saved() == draft.saved()
+}
+
+test "a work has to suit the walls, but may be too large for its wishes" {
+  var draft = Draft.new(sample_show())
+  expect draft.put(ann, sample_work("Dunes", [north(0, 400), south(0, 301)])) fails :off_the_wall
+
+  work = sample_work("Dunes", [south(0, 1)])
+  tall = Work { ..work, canvas: Canvas { width: 1, height: 251 } }
+  expect draft.put(ann, tall) fails :canvas_too_large
+  expect draft.entries.is_empty()
+  draft.put(ann, work)
+}
+
+test "a work that hangs can't be changed, even if a passed deadline has only just hung it" {
+  var draft = Draft.new(sample_show())
+  draft.put(bob, sample_work("Dunes", [south(0, 300)]))
+  change = each(Edit.withdraw("dunes"), Edit.put(sample_work("DUNES", [north(0, 400)])))
+  expect draft.change_list(bob, change, hour(1)) fails :work_hangs
+  expect draft.at(1) == "south 0-100" and draft.title(1) == "Dunes"
+}
+
+test "only a listed title can be withdrawn, and then it never hangs" {
+  var draft = Draft.new(sample_show())
+  draft.put(bob, sample_work("Dunes", [south(0, 300)]))
+  expect draft.change_list(ann, :withdraw("Dunes"), hour(0)) fails :not_listed
+  draft.change_list(bob, :withdraw("Dunes"), hour(0))
+  expect draft.change_list(bob, :withdraw("Dunes"), hour(0)) fails :not_listed
+
+  draft.catch_up(hour(2))
+  expect draft.at(1) == "north 60-110"
+}
+
+test "with no turn left for the list, a work can only be withdrawn" {
+  var draft = Draft.new(sample_show())
+  for title in [Title("Dunes"), Title("Harbour")] {
+    draft.put(bob, sample_work(title, [south(0, 300)]))
+  }
+
+  draft.answer(4, Answer { wishes: [north(0, 400)] })
+  change = Edit.put(sample_work(each(Title("Harbour"), Title("Sky")), [north(0, 400)]))
+  expect draft.change_list(bob, change, hour(1)) fails :no_turn_left
+  draft.change_list(bob, :withdraw("Harbour"), hour(1))
 }

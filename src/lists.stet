@@ -87,6 +87,31 @@ pub fn Edit.work(self) -> read Work? {
   if self is :put(work) { work } else { none }
 }
 
+// The entry with that title now holds `work`. If there was none, it's new and comes last. Every
+// other entry holds what it did.
+pub spec fn is_revised(was: [Entry], now: [Entry], painter: Size, title: Str, work: Work?) -> Bool {
+  (if any entry in was { entry.is_called(painter, title) } {
+    now.size == was.size
+  } else {
+    now.size == was.size + 1 and now[was.size].painter == painter and now[was.size].work() == work
+  })
+    and every at, entry in was {
+      now[at].painter == entry.painter
+        and now[at].work() == if entry.is_called(painter, title) { work } else { entry.work() }
+    }
+}
+
+// The turn finds the same works in both, in the same positions.
+pub spec fn look_the_same(was: [Entry], now: [Entry], turn: Size) -> Bool {
+  was.size <= now.size and every at, entry in now {
+    if at < was.size {
+      entry.painter == was[at].painter and entry.work_in(turn) == was[at].work_in(turn)
+    } else {
+      entry.work_in(turn) is none
+    }
+  }
+}
+
 // The turns before `from_turn` go on seeing the list as it was.
 pub fn revise(edit entries: List<Entry>, painter: Size, change: Edit, from_turn: Size) {
   revision = Revision { from_turn, work: change.work() }
