@@ -4,7 +4,7 @@ import io
 import json
 import ./draft { Draft, Saved }
 import ./locked { LockedFile }
-import ./request { Refused, Request }
+import ./request { Refused, Submission }
 import ./show { Show }
 
 pub type Problem = no_show | show_exists | damaged(Text)
@@ -17,9 +17,9 @@ pub fn create(path: Path, take show: Show) -> Draft {
       and any LockedFile.save_new(_, bytes) returned _ { is_file_of(bytes, result) }
   }
 
-  // Nobody starts with an answer that they didn't give, or with a turn that's closed.
+  // Nobody starts with an answer or a work that they didn't give, or with a turn that's closed.
   claim if succeeds {
-    result.overdue_count == 0 and every answer in result.answers {
+    result.overdue_count == 0 and result.entries.size == 0 and every answer in result.answers {
       answer.wishes.size == 0 and not answer.is_final and answer.canvas is none
     }
   }
@@ -33,7 +33,7 @@ pub fn create(path: Path, take show: Show) -> Draft {
 
 // Advances the turns as far as they can go, and submits the request if there is one. What it
 // returns is already safe on the disk, and so is any fallback that a refusal speaks of.
-pub fn visit(path: Path, request: Request? = none) -> Draft {
+pub fn visit(path: Path, request: Submission? = none) -> Draft {
   // A time from before the wait for the lock could be from before a deadline that has since passed.
   claim before Clock.now() { io.Folder.lock returned _ }
   claim before load(_) { io.Folder.lock returned _ }
@@ -60,16 +60,27 @@ pub fn visit(path: Path, request: Request? = none) -> Draft {
     last Clock.now returned now
       and draft.counts_overdue_turns(was, next, now)
       and (next.answers == was.answers
-        or (request is some(asked) and asked.is_recorded(was, next, now)))
+        or (request is some(:answer(asked)) and asked.is_recorded(was, next, now)))
   }
 
+  // The same goes for the lists, and no used turn sees the change.
+  claim before save(_, was, next) {
+    next.entries == was.entries or (request is some(:list(asked)) and asked.is_recorded(was, next))
+  }
+
+  claim before save(_, was, next) { draft.keeps_used_lists(was, next) }
+
   claim if succeeds { save(current: result) returned _ }
-  claim if succeeds and request is some(asked) {
+  claim if succeeds and request is some(:answer(asked)) {
     any turn: Size { asked.names(result.show, turn) }
   }
 
-  claim if succeeds and request is some(asked) {
+  claim if succeeds and request is some(:answer(asked)) {
     last load returned was and last Clock.now returned now and asked.is_recorded(was, result, now)
+  }
+
+  claim if succeeds and request is some(:list(asked)) {
+    last load returned was and asked.is_recorded(was, result)
   }
 
   // With only one save, a refused answer can't have been saved by another.
@@ -77,16 +88,16 @@ pub fn visit(path: Path, request: Request? = none) -> Draft {
 
   // A refusal is true of the saved turns, and a valid request is never refused.
   claim if fails Refused(refused) {
-    request is some(asked) and any save(_, was, next) returned _ {
-      next.answers == was.answers and refused.is_true(asked, next)
+    request is some(submission) and any save(_, was, next) returned _ {
+      next.answers == was.answers and next.entries == was.entries and match submission {
+        :answer(asked) => refused.is_true(asked, next)
+        :list(asked) => refused.is_true_of_list(asked, next)
+      }
     }
   }
 
-  claim if fails Refused(_) {
-    request is some(asked)
-      and last load returned was
-      and last Clock.now returned now
-      and not asked.is_valid(was, now)
+  claim if fails Refused(_) and request is some(:answer(asked)) {
+    last load returned was and last Clock.now returned now and not asked.is_valid(was, now)
   }
 
   // The visit finds no fault with the show, other than what loading it found.
@@ -150,6 +161,7 @@ fn save(file: LockedFile, was: Draft, current: Draft) {
 
   if current.show == was.show
       and current.answers == was.answers
+      and current.entries == was.entries
       and current.outcomes == was.outcomes {
     // The last writer may have been killed between its rename and its sync.
     file.sync()

@@ -8,10 +8,11 @@ import zone
 import ./draft
 import ./folder
 import ./report
-import ./request { Refused, Request, Wish }
+import ./request { ListRequest, Refused, Request, Submission, Wish }
 import ./show { Name, Rounds, Show, Wall }
 import ./space { Canvas, Cm }
 import ./watch
+import ./work { Title }
 
 claim never uses files except [files.read, folder.create, folder.visit]
 
@@ -34,10 +35,14 @@ type Command =
   // rank stretches, best first, each WALL or WALL:LEFT-RIGHT
   | wish(painter: Text, round: Int, stretches: Wishes, WishOptions)
   | canvas(painter: Text, round: Int, size: Canvas)  // give the canvas's size, as WIDTHxHEIGHT
-  | pass(painter: Text, round: Int)  // give up a turn
-  | status  // list the turns, and what each got or is waiting for
-  | plan  // print the hanging plan
-  | watch  // print each turn as it's used, until the plan is final
+  | pass(painter: Text, round: Int)                  // give up a turn
+  // add a work to a painter's list, or replace it, with stretches as for wish
+  | work(painter: Text, title: Title, size: Canvas, stretches: Wishes, WorkOptions)
+  | withdraw(painter: Text, title: Text)  // take a work off a painter's list
+  | works(painter: Text)                  // print a painter's list
+  | status                                // list the turns, and what each got or is waiting for
+  | plan                                  // print the hanging plan
+  | watch                                 // print each turn as it's used, until the plan is final
 
 data Setup {
   walls: Walls,             // a wall, in the order that the fallback should try them
@@ -52,6 +57,10 @@ data Setup {
 data WishOptions {
   is_final: Bool,   // promise to hang here or nowhere, so that later turns needn't wait
   canvas: Canvas?,  // the canvas's size
+}
+
+data WorkOptions {
+  or_nearest: Bool,  // if no wish has room, hang as near as possible, without waiting
 }
 
 type Wishes = List<Wish> where it.size > 0
@@ -70,12 +79,23 @@ Setup is cli.Cli {
 
 WishOptions is cli.Cli { is_final as "--final", canvas as "--canvas WIDTHxHEIGHT" }
 
-spec fn Command.asks_for(self, request: Request?) -> Bool {
+WorkOptions is cli.Cli { or_nearest as "--or-nearest" }
+
+spec fn Command.asks_for(self, request: Submission?) -> Bool {
   match self {
-    :wish(painter, round, wishes, options) => request
-      == Request { painter, round, change: :wishes(wishes, options.is_final, options.canvas) }
-    :canvas(painter, round, size) => request == Request { painter, round, change: :canvas(size) }
-    :pass(painter, round) => request == Request { painter, round, change: :pass }
+    :wish(painter, round, wishes, options) => request is some(:answer(asked))
+      and asked
+        == Request { painter, round, change: :wishes(wishes, options.is_final, options.canvas) }
+    :canvas(painter, round, size) => request is some(:answer(asked))
+      and asked == Request { painter, round, change: :canvas(size) }
+    :pass(painter, round) => request is some(:answer(asked))
+      and asked == Request { painter, round, change: :pass }
+    :work(painter, title, size, wishes, options) => request is some(:list(asked))
+      and asked == ListRequest { painter, change: :put(title, size, wishes, options.or_nearest) }
+    :withdraw(painter, title) => request is some(:list(asked))
+      and asked == ListRequest { painter, change: :withdraw(title) }
+    :works(painter) => request is some(:list(asked))
+      and asked == ListRequest { painter, change: none }
     :init(_) | :status | :plan | :watch => request is none
   }
 }
@@ -111,8 +131,20 @@ fn answer(path: Path, request: Request) {
     folder.visit returned shown and request.names(shown.show, turn)
   }
 
-  current = folder.visit(path, request)
+  current = folder.visit(path, :answer(request))
   io.write_stdout(report.turn_line(current, request.turn(current.show)))
+}
+
+fn list(path: Path, request: ListRequest) {
+  claim if succeeds { folder.visit returned _ }
+  claim (fails Refused(_)) == (folder.visit failed Refused(_))
+  claim never fails folder.Problem(:show_exists)
+  claim before report.works(shown, painter) {
+    folder.visit returned shown and request.names(shown.show, painter)
+  }
+
+  current = folder.visit(path, :list(request))
+  io.write_stdout(report.works(current, request.owner(current.show)))
 }
 
 // Nothing is printed while the folder is locked, so a slow reader can't hold up other painters.
@@ -129,6 +161,10 @@ fn run(path: Path, take command: Command) {
     })
     :canvas(painter, round, size) => answer(path, Request { painter, round, change: :canvas(size) })
     :pass(painter, round) => answer(path, Request { painter, round, change: :pass })
+    :work(painter, title, size, wishes, options) =>
+      list(path, ListRequest { painter, change: :put(title, size, wishes, options.or_nearest) })
+    :withdraw(painter, title) => list(path, ListRequest { painter, change: :withdraw(title) })
+    :works(painter) => list(path, ListRequest { painter, change: none })
     :plan => io.write_stdout(report.plan(folder.visit(path)))
     :watch => watch.follow(path)
     :status => io.write_stdout(report.status(folder.visit(path), zone.local(system.time_zone())))
@@ -140,9 +176,10 @@ fn complain(exit_code: u8, message: Str) -> u8 {
 }
 
 fn main() -> u8 {
-  // An answer only ends with 0 if it was saved, and with 1 if it was refused.
+  // An answer or a change to a list only ends with 0 if it was saved, and with 1 if it was refused.
   claim after cli.read<Options>(_, _, _, _, _) returned options {
-    if options.command is :wish(_, _, _, _) | :canvas(_, _, _) | :pass(_, _) {
+    if options.command is :wish(_, _, _, _) | :canvas(_, _, _) | :pass(_, _)
+        or options.command is :work(_, _, _, _, _) | :withdraw(_, _) | :works(_) {
       (result != 0 or folder.visit returned _)
         and (result == exit_refused) == (folder.visit failed Refused(_))
     }

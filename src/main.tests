@@ -342,6 +342,89 @@ test "a show that init would refuse can't be made by editing the file" with scen
   })
 }
 
+// Writes a show as it was saved before there were lists. Every turn is waiting.
+fn write_show_without_lists(painters: Str, deadlines: Str, answers: [Str]) {
+  write_file(
+    "show/turns.json",
+    `{"show":{"walls":["north:600x300","south:400x250"],"painters":[`
+      + painters
+      + `],"rounds":2,"gap":10,"standard_canvas":"80x60",`
+      + deadlines
+      + `},"answers":[`
+      + answers.join(",")
+      + `],"outcomes":[`
+      + answers.map(_ => `"waiting"`).join(",")
+      + `],"overdue_count":0}`
+      + "\n",
+  )
+}
+
+const distant_deadlines = `"first_deadline":"2099-03-01T18:00:00.000Z","turn_time":86400`
+
+test "a listed work hangs when its turn comes, and then can't be replaced" with scenarios {
+  at_noon(() => {
+    write_show_without_lists(`"Ann","Bob","Cy"`, distant_deadlines, [no_answer; 6])
+    harbour = "Harbour, 120x90: not hung; wishes north:100-300"
+    expect_reply("work Bob Harbour 120x90 north:100-300", harbour)
+    expect_reply(
+      "work bob 'Study: Blue' 80x60 north:150-250 --or-nearest",
+      "{harbour}\nStudy: Blue, 80x60: not hung; wishes north:150-250; or nearest",
+    )
+    expect_reply(
+      "wish Ann 1 north:100-300 --canvas 200x100",
+      "Ann, round 1: hangs at north:100-300 (wish 1)",
+    )
+    expect_reply(
+      "plan",
+      """
+        Hanging plan so far, with 4 turns still waiting.
+
+        north, 600x300
+            10-90  80x60    Bob, round 1: Study: Blue
+          100-300  200x100  Ann, round 1
+          310-600  free
+
+        south, 400x250
+          0-400  free
+        """,
+    )
+    expect_refusal("work Bob 'STUDY: BLUE' 60x60 south", "Bob, STUDY: BLUE: the work already hangs")
+    for command in ["withdraw Bob harbour", "works BOB"] {
+      expect_reply(command, "Study: Blue, 80x60: hangs at north:10-90 in round 1")
+    }
+  })
+}
+
+test "a passed deadline is applied before a work is listed" with scenarios {
+  at_noon(() => {
+    deadlines = `"first_deadline":"2020-03-01T18:00:00.000Z","turn_time":3153600000`
+    write_show_without_lists(`"Ann"`, deadlines, [no_answer; 2])
+    expect_reply(
+      "work Ann Dunes 100x280 south north:0-150 --or-nearest",
+      "Dunes, 100x280: hangs at north:90-190 in round 2",
+    )
+    status = run_command("show status").stdout
+    expect status.contains("hangs at north:0-80 (first free space, standard canvas)\n")
+    expect status.contains("hangs at north:90-190 (near wish 2): Dunes\n")
+  })
+}
+
+test "a work hangs early beside final wishes" with scenarios {
+  at_noon(() => {
+    promise = `{"wishes":[{"wall":0,"left":0,"right":300,"height":300}],"is_final":true}`
+    write_show_without_lists(`"Ann","Bob"`, distant_deadlines, [
+      promise,
+      no_answer,
+      no_answer,
+      no_answer,
+    ])
+    expect_reply(
+      "work Bob Harbour 120x90 north:310-600 south",
+      "Harbour, 120x90: hangs at north:310-430 in round 1",
+    )
+  })
+}
+
 table Concurrent | arguments: Str {
   ann_north      | "show wish Ann 1 north --canvas 100x80"
   ann_final      | "show wish Ann 1 south --final"

@@ -1,8 +1,10 @@
 // A painter's command, in the names that they typed.
-import ./draft { Answer, Draft, Refusal, new_final_wishes_have_room }
+import ./draft { Answer, Draft, ListRefusal, Refusal, keeps_used_lists, new_final_wishes_have_room }
+import ./lists { Edit }
 import ./report
 import ./show { Show, is_same_name }
 import ./space { Canvas, Cm, Stretch }
+import ./work { Title, Work }
 
 // Without `ends`, it's for anywhere on the wall.
 pub data Wish { wall: Text, ends: (Cm, Cm)? }
@@ -47,11 +49,21 @@ pub type Change =
 // one that was sent twice, would use up the following turn.
 pub data Request { painter: Text, round: Int, change: Change }
 
+pub type ListChange =
+  | put(title: Title, canvas: Canvas, wishes: List<Wish>, or_nearest: Bool)
+  | withdraw(title: Text)
+
+// With no change, it only asks to see the list.
+pub data ListRequest { painter: Text, change: ListChange? }
+
+pub type Submission = answer(Request) | list(ListRequest)
+
 pub type Refused =
   | no_painter(name: Text)
   | no_round(round: Int, last: Int)
   | no_wall(name: Text)
   | in_turn(refusal: Refusal, turn_name: Text, explanation: Text)
+  | in_list(refusal: ListRefusal, work_name: Text)
 
 pub fn Refused.reason(self) -> Text {
   match self {
@@ -59,6 +71,7 @@ pub fn Refused.reason(self) -> Text {
     :no_round(round, last) => "there's no round {round}; the last is {last}"
     :no_wall(name) => "there's no wall called {name}"
     :in_turn(_, turn_name, explanation) => "{turn_name}: {explanation}"
+    :in_list(refusal, work_name) => "{work_name}: {refusal.words}"
   }
 }
 
@@ -135,6 +148,7 @@ pub spec fn Refused.is_true(self, request: Request, draft: Draft) -> Bool {
           and refusal.is_true(draft, turn, answer)
       }
     }
+    :in_list(_, _) => false
   }
 }
 
@@ -211,6 +225,7 @@ fn Change.applied_to(self, was: Answer, show: Show) -> Answer {
 pub fn Request.submit(self, edit draft: Draft, now: Moment) {
   claim if succeeds { @is_recorded(old draft, draft, now) }
   claim if fails { draft.answers == old draft.answers }
+  claim draft.entries == old draft.entries
   claim if fails refused { refused.is_true(self, draft) }
   claim if @is_valid(old draft, now) { succeeds }
   claim new_final_wishes_have_room(old draft, draft)
@@ -219,5 +234,92 @@ pub fn Request.submit(self, edit draft: Draft, now: Moment) {
   answer = @change.applied_to(draft.answers[turn], draft.show)
   draft.accept(turn, answer, now) catch refusal {
     fail Refused.in_turn(refusal, report.turn_name(draft.show, turn), explain(refusal, draft, turn))
+  }
+}
+
+pub spec fn ListRequest.names(self, show: Show, painter: Size) -> Bool {
+  painter < show.painters.size and is_same_name(show.painters[painter], @painter)
+}
+
+spec fn ListChange.means(self, change: Edit, show: Show) -> Bool {
+  match self {
+    :put(title, canvas, wishes, or_nearest) => change is :put(work)
+      and work.title == title
+      and work.canvas == canvas
+      and work.or_nearest == or_nearest
+      and work.wishes.size == wishes.size
+      and every rank, wish in wishes { wish.means(work.wishes[rank], show) }
+    :withdraw(title) => change is :withdraw(same) and same == title
+  }
+}
+
+// The named painter's list has the change that was typed, which there was no reason to refuse. No
+// other list changed.
+pub spec fn ListRequest.is_recorded(self, was: Draft, next: Draft) -> Bool {
+  any painter in 0..was.show.painters.size {
+    @names(was.show, painter) and match @change {
+      none => next.entries == was.entries
+      some(typed) => any change: Edit {
+        typed.means(change, was.show)
+          and lists.is_revised(was.entries, next.entries, painter, change.title(), change.work())
+          and every refusal: ListRefusal { not refusal.is_true(was, painter, change) }
+      }
+    }
+  }
+}
+
+// What each refusal tells the painter.
+pub spec fn Refused.is_true_of_list(self, request: ListRequest, draft: Draft) -> Bool {
+  show = draft.show
+  match self {
+    :no_painter(name) => name == request.painter
+      and every painter in show.painters { not is_same_name(painter, name) }
+    :no_wall(name) => request.change is some(:put(_, _, wishes, _))
+      and (any wish in wishes { wish.wall == name })
+      and every wall in show.walls { not is_same_name(wall.name, name) }
+    :in_list(refusal, _) => request.change is some(typed) and any painter in 0..show.painters.size {
+      request.names(show, painter) and any change: Edit {
+        typed.means(change, show) and refusal.is_true(draft, painter, change)
+      }
+    }
+    :no_round(_, _) | :in_turn(_, _, _) => false
+  }
+}
+
+pub fn ListRequest.owner(self, show: Show) -> Size {
+  claim if succeeds { @names(show, result) }
+
+  show.find_painter(@painter) else fail Refused.no_painter(@painter)
+}
+
+fn ListChange.as_edit(self, show: Show) -> Edit {
+  claim if succeeds { @means(result, show) }
+
+  match self {
+    :put(title, canvas, wishes, or_nearest) =>
+      :put(Work { title, canvas, wishes: wishes.map(wish => wish.stretch(show)), or_nearest })
+    :withdraw(title) => :withdraw(title)
+  }
+}
+
+pub fn ListRequest.submit(self, edit draft: Draft, now: Moment) {
+  claim draft.answers == old draft.answers
+  claim if succeeds { @is_recorded(old draft, draft) }
+  claim if fails { draft.entries == old draft.entries }
+  claim if fails refused { refused.is_true_of_list(self, draft) }
+  claim keeps_used_lists(old draft, draft)
+
+  painter = @owner(draft.show)
+  typed = @change else return
+  change = typed.as_edit(draft.show)
+  draft.change_list(painter, change, now) catch refusal {
+    fail Refused.in_list(refusal, "{draft.show.painters[painter]}, {change.title()}")
+  }
+}
+
+pub fn Submission.submit(self, edit draft: Draft, now: Moment) {
+  match self {
+    :answer(request) => request.submit(edit draft, now)
+    :list(request) => request.submit(edit draft, now)
   }
 }
