@@ -425,6 +425,124 @@ test "a work hangs early beside final wishes" with scenarios {
   })
 }
 
+test "a refused change to a list changes nothing" with scenarios {
+  with_show(() => {
+    for command in ["work Ann Dunes 90x60 south", "pass Ann 2", "work Bob Sky 90x60 south:0-9"] {
+      expect run_command("show {command}").exit_code == 0
+    }
+
+    before = read_file("show/turns.json")
+    for command in ["work Cy Sky 90x60 north", "withdraw Cy Sky", "works Cy"] {
+      expect_refusal(command, "there's no painter called Cy")
+    }
+
+    expect_refusal("work Bob Sky 90x60 north east", "there's no wall called east")
+    expect_refusal(
+      "work Bob Sky 90x60 south:0-301",
+      "Bob, Sky: a wish runs past the end of its wall",
+    )
+    expect_refusal("work Bob Sky 401x60 north", "Bob, Sky: the canvas doesn't fit on any wall")
+    expect_refusal("withdraw Ann dunes", "Ann, dunes: the work already hangs")
+    expect_refusal("withdraw Bob Dunes", "Bob, Dunes: there's no such work on the list")
+    expect_refusal(
+      "work Ann Sky 90x60 north",
+      "Ann, Sky: each turn is already used, or has its own answer",
+    )
+    for arguments in ["Sky 90x60", "Sky north", "'' 90x60 north", "'Sky ' 90x60 north"] {
+      expect run_command("show work Bob {arguments}").exit_code == 2
+    }
+
+    expect read_file("show/turns.json") == before
+  })
+}
+
+test "a work is replaced wholly, in its position" with scenarios {
+  with_show(() => {
+    expect run_command("show work Bob Dunes 80x60 north:0-300 south --or-nearest").exit_code == 0
+    expect run_command("show work Bob Sky 70x60 north").exit_code == 0
+    expect_reply(
+      "work Bob DUNES 90x50 south",
+      "DUNES, 90x50: not hung; wishes south:0-300\nSky, 70x60: not hung; wishes north:0-400",
+    )
+    expect run_command("show works Ann") == CommandResult {}
+  })
+}
+
+test "each command on a list advances the turns, even if it's refused" with scenarios {
+  command = each("works Ann", "works Cy", "withdraw Ann Sky", "work Ann Sky 999x1 north")
+  with_show(() => {
+    wait(1h)
+    _ = run_command("show {command}")
+    set_clock(noon)  // From here, only a fallback that was saved can show.
+    expect run_command("show status").stdout.contains("hangs at north:0-50")
+  })
+}
+
+test "status states the list's fallback, but only while a work is listed" with scenarios {
+  with_show(() => {
+    without_works = run_command("show status")
+    expect run_command("show work Bob Sky 90x60 south").exit_code == 0
+    expect run_command("show status").stdout == """
+      Walls: north:400x250, south:300x200. Gap: 10. All in centimetres.
+      At its deadline, a turn gets its first wish that has room, or else the first free space.
+      Final wishes get no other space. A turn with no size gets the standard canvas, 50x40.
+      A turn with no answer of its own uses its painter's list of works instead, if that isn't empty.
+      At its deadline, if no work can hang, it takes the first unhung work that has a nearest place.
+      If none has, it hangs nothing. It never gets the standard canvas.
+
+      Round  Painter  Deadline                 State
+      1      Ann      2030-05-01 13:00:00 UTC  waiting for wishes
+      1      Bob      2030-05-01 14:00:00 UTC  waiting for an earlier turn
+      2      Bob      2030-05-01 15:00:00 UTC  waiting for an earlier turn
+      2      Ann      2030-05-01 16:00:00 UTC  waiting for wishes
+
+      """
+
+    expect run_command("show withdraw Bob Sky") == CommandResult {}
+    expect run_command("show status") == without_works
+  })
+}
+
+test "watch and a late answer both name the work that a turn hung" with scenarios {
+  with_show(() => {
+    watcher = start_command("show watch")
+    expect run_command("show work Bob Sky 90x60 south:100-110").exit_code == 0
+    expect watcher.wait_for_exit(5h) == 0
+    expect watcher.stdout() == """
+      Ann, round 1: hangs at north:0-50 (first free space, standard canvas)
+      Bob, round 1: hangs at south:60-150 (near wish 1): Sky
+      Bob, round 2: no work to hang by the deadline
+      Ann, round 2: hangs at north:60-110 (first free space, standard canvas)
+
+      """
+    expect_refusal(
+      "pass Bob 1",
+      "Bob, round 1: the turn is already used: hangs at south:60-150 (near wish 1): Sky",
+    )
+  })
+}
+
+test "a list that breaks the rules can't be made by editing the file" with scenarios {
+  (from, to) = each(
+    (`"Sky"`, `"DUNES"`),
+    (`"painter":0`, `"painter":2`),
+    (`"right":9,`, `"right":401,`),
+    (`"90x60"`, `"91x60"`),
+    (`"from_turn":1`, `"from_turn":2`),
+    (`"or_nearest":false}}]},`, `"or_nearest":false}},{"from_turn":1}]},`),
+  )
+  with_show(() => {
+    for work in ["Dunes 90x60 south", "Sky 70x60 north:0-9"] {
+      expect run_command("show work Ann {work}").exit_code == 0
+    }
+
+    saved = read_file("show/turns.json") else panic("init saved it")
+    write_file("show/turns.json", saved.replace(from, to))
+    expect run_command("show works Ann")
+      == complaint(3, "the show in show is damaged: its turns don't follow from its answers")
+  })
+}
+
 table Concurrent | arguments: Str {
   ann_north      | "show wish Ann 1 north --canvas 100x80"
   ann_final      | "show wish Ann 1 south --final"
@@ -445,6 +563,59 @@ test "whatever fails, an answer and the turns that it frees are saved together" 
   with_show(() => {
     expect run_command(Concurrent.bob_north.arguments).exit_code == 0
     check_all_or_nothing(Concurrent.ann_north.arguments)
+  })
+}
+
+table OnList | arguments: Str {
+  add        | "show work Bob Sky 70x50 north"
+  replace    | "show work Bob Dunes 80x60 north"
+  withdraw   | "show withdraw Bob Dunes"
+  ann_work   | "show work Ann Dunes 100x80 south"
+  bob_pass   | "show pass Bob 1"
+}
+
+const bob_dunes = "show work Bob Dunes 90x60 south"
+
+test "two changes to the lists at once act as if one ran after the other" with scenarios {
+  first = each(OnList.all)
+  second = each(OnList.all)
+  with_show(() => {
+    expect run_command(bob_dunes).exit_code == 0
+    check_concurrent(first.arguments, second.arguments, reads: ["show status", "show works Bob"])
+  })
+}
+
+test "whatever fails, a change to a list and the turns that it frees are saved together"
+    with scenarios {
+  change = each(OnList.replace, OnList.withdraw, OnList.ann_work)
+  with_show(() => {
+    expect run_command(bob_dunes).exit_code == 0
+    check_all_or_nothing(change.arguments)
+  })
+}
+
+test "a work that's withdrawn as its deadline comes hangs just if that's refused" with scenarios {
+  with_show(() => {
+    expect run_command("show work Ann Dunes 90x60 south:0-9").exit_code == 0
+    set_clock(noon + 1h - 2s)
+    commands = ["show withdraw Ann Dunes", "show works Ann"]
+    results = simulate(only: [], () => {
+      sim.set_max_delay(2s)
+      tasks.map_index(commands.size, index => {
+        _ = tasks.sleep(1s * Sim.below(4))
+        run_command(commands[index])
+      })
+    })
+
+    wait(1m)
+    status = run_command("show status").stdout
+    if results[0] == CommandResult {} {
+      expect status.contains("hangs at north:0-50 (first free space, standard canvas)")
+      expect not status.contains("Dunes") and not results[1].stdout.contains("hangs")
+    } else {
+      expect results[0] == complaint(1, "refused: Ann, Dunes: the work already hangs")
+      expect status.contains("hangs at south:0-90 (near wish 1): Dunes")
+    }
   })
 }
 
