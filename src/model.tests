@@ -6,18 +6,18 @@ import ./samples { hour }
 import ./show { Show, Wall }
 import ./space { Canvas, Stretch }
 
-const turn_count = 6
-const wall_length = 12
-const wall_heights = [3, 2]
+pub const turn_count = 6
+pub const wall_length = 12
+pub const wall_heights = [3, 2]
 
-type Turn = Int where 0 <= it < turn_count
+pub type Turn = Int where 0 <= it < turn_count
 type WallNumber = Int where 0 <= it <= 1
-type Gap = Int where 0 <= it <= 2
+pub type Gap = Int where 0 <= it <= 2
 type Left = Int where 0 <= it < wall_length
-type Length = Int where 1 <= it <= 6
-type Height = Int where 1 <= it <= 3
+pub type Length = Int where 1 <= it <= 6
+pub type Height = Int where 1 <= it <= 3
 
-data Wish { wall: WallNumber, left: Left, length: Length }
+pub data Wish { wall: WallNumber, left: Left, length: Length }
 
 type Step =
   | wish(turn: Turn, first: Wish, second: Wish?, is_final: Bool)
@@ -25,7 +25,7 @@ type Step =
   | pass(turn: Turn)
   | wait
 
-fn small_show(gap: Gap) -> Show {
+pub fn small_show(gap: Gap) -> Show {
   Show {
     walls: [
       Wall { name: "a", length: wall_length, height: wall_heights[0] },
@@ -40,7 +40,7 @@ fn small_show(gap: Gap) -> Show {
   }
 }
 
-fn Wish.stretch(self) -> Stretch {
+pub fn Wish.stretch(self) -> Stretch {
   right = min(@left + @length, wall_length)
   Stretch { wall: @wall, left: @left, right, height: wall_heights[@wall] }
 }
