@@ -289,16 +289,16 @@ pub fn Draft.restore(saved: Saved) -> Draft? {
 
   var derived = List.filled(answers.size, Outcome.waiting)
   advance(show, answers, entries, edit derived, overdue_count)
-  if not has_no_stale_list(answers, entries, derived) { return none }
-
-  restored = Draft { show, answers, outcomes: derived, entries, overdue_count }
   prove every draft: Draft {
-    if draft.saved() == saved { draft.outcomes == restored.outcomes }
+    if draft.saved() == saved { draft.outcomes == derived }
   } by {
-    timing_never_matters(draft, restored)
+    same_start(
+      show, answers, entries, draft.outcomes, derived, overdue_count, overdue_count, derived.size,
+    )
   }
 
-  if restored.outcomes == outcomes { restored } else { none }
+  if derived != outcomes or not has_no_stale_list(answers, entries, outcomes) { return none }
+  Draft { show, answers, outcomes, entries, overdue_count }
 }
 
 // Returns the first turn that's waiting and could still go anywhere, or else the number of turns.
@@ -441,6 +441,105 @@ proof fn using_keeps_turn_order(
   require early_turns_are_safe(answers, outcomes, show.gap)
   require is_strict_result(found, show, answers[turn], entries, turn, outcomes[..turn])
   claim follows_turn_order(show, answers, entries, outcomes.with_item_at(turn, :used(found)))
+
+  spec next = outcomes.with_item_at(turn, :used(found))
+  prove every later in 0..outcomes.size {
+    if next[later] is :used(got) {
+      is_strict_result(got, show, answers[later], entries, later, next[..later])
+    }
+  } by {
+    if later <= turn {
+      prove next[..later] == outcomes[..later]
+    } else if next[later] is :used(got) {
+      prove next[..later] == outcomes[..later].with_item_at(turn, :used(found))
+      prove if got is not none { answers[turn].is_final and found?.entry is none }
+      prove if got is some(spot) and found is some(other) {
+        space.are_apart(other.place, spot.place, show.gap)
+      }
+
+      result_survives(got, show, answers[later], entries, later, outcomes[..later], turn, found)
+    }
+  }
+}
+
+// A turn's result stands when a waiting turn before it is used, unless that takes its place or
+// might have taken its work.
+proof fn result_survives(
+  got: Spot?,
+  show: Show,
+  answer: Answer,
+  entries: [Entry],
+  turn: Size,
+  earlier: [Outcome],
+  used: Size,
+  found: Spot?,
+) {
+  spec next = earlier.with_item_at(used, :used(found))
+
+  require used < earlier.size and earlier[used] is :waiting
+  require is_strict_result(got, show, answer, entries, turn, earlier)
+  require if got is some(spot) and found is some(other) {
+    other.entry is none and space.are_apart(other.place, spot.place, show.gap)
+  }
+
+  claim is_strict_result(got, show, answer, entries, turn, next)
+
+  prove every place in hung_in(earlier) { hung_in(next).has(place) }
+  prove every place in hung_in(next) { hung_in(earlier).has(place) or found?.place == place }
+  prove every at in entries_in(earlier) { entries_in(next).has(at) }
+  prove every at in entries_in(next) { entries_in(earlier).has(at) or found?.entry == at }
+  if is_list_turn(show, answer, entries, turn) {
+    lists.result_stands(
+      got,
+      show,
+      entries,
+      turn,
+      entries_in(earlier),
+      hung_in(earlier),
+      entries_in(next),
+      hung_in(next),
+    )
+  }
+}
+
+// The used turns are as they should be after a change to the lists, if none of them sees it.
+proof fn revising_keeps_turn_order(draft: Draft, entries: [Entry]) {
+  require every turn, outcome in draft.outcomes {
+    if outcome is :used(_) and draft.answers[turn].is_blank() {
+      lists.look_the_same(draft.entries, entries, turn)
+    }
+  }
+
+  claim follows_turn_order(draft.show, draft.answers, entries, draft.outcomes)
+  claim gives_no_early_fallback(draft.answers, entries, draft.outcomes, draft.overdue_count)
+
+  prove every turn, outcome in draft.outcomes {
+    if outcome is :used(found) {
+      is_strict_result(
+        found,
+        draft.show,
+        draft.answers[turn],
+        entries,
+        turn,
+        draft.outcomes[..turn],
+      )
+    }
+  } by {
+    spec earlier = draft.outcomes[..turn]
+    prove is_list_turn(draft.show, draft.answers[turn], entries, turn)
+      == is_list_turn(draft.show, draft.answers[turn], draft.entries, turn)
+    if outcome is :used(found) and is_list_turn(draft.show, draft.answers[turn], entries, turn) {
+      lists.same_list_same_result(
+        found,
+        draft.show,
+        draft.entries,
+        entries,
+        turn,
+        entries_in(earlier),
+        hung_in(earlier),
+      )
+    }
+  }
 }
 
 // A turn becomes overdue when its deadline comes, and in no other way.
@@ -696,7 +795,18 @@ pub fn Draft.change_list(edit self, painter: Size, change: Edit, now: Moment) {
 
   @catch_up(now)
   if @list_refusal(painter, change) is some(reason) { fail reason }
-  lists.revise(edit @entries, painter, change, first_open_turn(@answers, @outcomes))
+
+  spec was = self
+  from_turn = first_open_turn(@answers, @outcomes)
+  prove @overdue_count <= from_turn
+  prove every turn, outcome in @outcomes {
+    if outcome is :used(_) and @answers[turn].is_blank() { turn < from_turn }
+  }
+
+  lists.revise(edit @entries, painter, change, from_turn)
+  prove lists.are_sound(@show, @entries)
+  prove sees_latest_lists(@answers, @entries, @outcomes)
+  proof revising_keeps_turn_order(was, @entries)
   advance(@show, @answers, @entries, edit @outcomes, @overdue_count)
 }
 
@@ -764,17 +874,65 @@ pub proof fn timing_never_matters(a: Draft, b: Draft) {
     or (not a.outcomes.has(:waiting) and not b.outcomes.has(:waiting))
   claim a.outcomes == b.outcomes
 
-  same_start(a, b, a.outcomes.size)
+  same_start(
+    a.show, a.answers, a.entries, a.outcomes, b.outcomes, a.overdue_count, b.overdue_count,
+    a.outcomes.size,
+  )
 }
 
-proof fn same_start(a: Draft, b: Draft, count: Size) {
-  require a.show == b.show
-    and a.answers == b.answers
-    and a.entries == b.entries
-    and count <= a.outcomes.size
-  require a.overdue_count == b.overdue_count
-    or (not a.outcomes.has(:waiting) and not b.outcomes.has(:waiting))
-  claim a.outcomes[..count] == b.outcomes[..count]
+// The outcomes are just those that `advance` leaves.
+spec fn is_settled(
+  show: Show,
+  answers: [Answer],
+  entries: [Entry],
+  outcomes: [Outcome],
+  overdue_count: Size,
+) -> Bool {
+  overdue_count <= outcomes.size
+    and follows_turn_order(show, answers, entries, outcomes)
+    and early_turns_are_safe(answers, outcomes, show.gap)
+    and gives_no_early_fallback(answers, entries, outcomes, overdue_count)
+    and has_gone_as_far_as_it_can(show, answers, entries, outcomes)
+    and every turn in 0..overdue_count { outcomes[turn] is not :waiting }
+}
 
-  if count > 0 { same_start(a, b, count - 1) }
+proof fn same_start(
+  show: Show,
+  answers: [Answer],
+  entries: [Entry],
+  a: [Outcome],
+  b: [Outcome],
+  overdue_a: Size,
+  overdue_b: Size,
+  count: Size,
+) {
+  require is_settled(show, answers, entries, a, overdue_a)
+    and is_settled(show, answers, entries, b, overdue_b)
+  require count <= a.size
+  require overdue_a == overdue_b or (not a.has(:waiting) and not b.has(:waiting))
+  claim a[..count] == b[..count]
+
+  if count > 0 {
+    turn = count - 1
+    same_start(show, answers, entries, a, b, overdue_a, overdue_b, turn)
+    if a[turn] is :used(x) and b[turn] is :used(y) {
+      only_one_result(x, y, show, answers[turn], entries, turn, a[..turn])
+    }
+
+    prove a[turn] == b[turn]
+  }
+}
+
+proof fn only_one_result(
+  a: Spot?,
+  b: Spot?,
+  show: Show,
+  answer: Answer,
+  entries: [Entry],
+  turn: Size,
+  earlier: [Outcome],
+) {
+  require is_strict_result(a, show, answer, entries, turn, earlier)
+  require is_strict_result(b, show, answer, entries, turn, earlier)
+  claim a == b
 }

@@ -87,13 +87,18 @@ pub fn visit(path: Path, request: Submission? = none) -> Draft {
   claim save.calls.size <= 1
 
   // A refusal is true of the saved turns, and a valid request is never refused.
-  claim if fails Refused(refused) {
-    request is some(submission) and any save(_, was, next) returned _ {
-      next.answers == was.answers and next.entries == was.entries and match submission {
-        :answer(asked) => refused.is_true(asked, next)
-        :list(asked) => refused.is_true_of_list(asked, next)
-      }
+  claim if fails Refused(_) {
+    request is not none and any save(_, was, next) returned _ {
+      next.answers == was.answers and next.entries == was.entries
     }
+  }
+
+  claim if fails Refused(refused) and request is some(:answer(asked)) {
+    any save(_, _, next) returned _ { refused.is_true(asked, next) }
+  }
+
+  claim if fails Refused(refused) and request is some(:list(asked)) {
+    any save(_, _, next) returned _ { refused.is_true_of_list(asked, next) }
   }
 
   claim if fails Refused(_) and request is some(:answer(asked)) {

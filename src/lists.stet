@@ -17,6 +17,8 @@ pub fn Entry.work(self) -> read Work? { (try @revisions.last()).work }
 
 // The work as the turn sees it.
 pub fn Entry.work_in(self, turn: Size) -> read Work? {
+  claim if @is_current_in(turn) { result == @work() }
+
   (try @revisions.last_where(revision => revision.from_turn <= turn)).work
 }
 
@@ -48,11 +50,21 @@ pub fn check(show: Show, entries: [Entry]) -> Bool {
   claim result == are_sound(show, entries)
 
   var seen = Set<(Size, Text)>()
-  for entry in entries {
+  for at, entry in entries {
+    invariant are_sound(show, entries[..at])
+    invariant every (painter, key) in seen {
+      any earlier in 0..at {
+        entries[earlier].painter == painter
+          and entries[earlier].work() is some(work)
+          and unicode.name_key(work.title) == key
+      }
+    }
+
     if entry.painter >= show.painters.size { return false }
-    for revision in entry.revisions {
-      work = revision.work else continue
-      if not work.wishes.all(wish => show.has_stretch(wish)) { return false }
+    if entry.revisions.any(revision => {
+      revision.work is some(work) and not work.wishes.all(wish => show.has_stretch(wish))
+    }) {
+      return false
     }
 
     work = entry.work() else continue
@@ -114,6 +126,8 @@ pub spec fn look_the_same(was: [Entry], now: [Entry], turn: Size) -> Bool {
 
 // The turns before `from_turn` go on seeing the list as it was.
 pub fn revise(edit entries: List<Entry>, painter: Size, change: Edit, from_turn: Size) {
+  claim every turn in 0..from_turn { look_the_same(old entries, entries, turn) }
+
   revision = Revision { from_turn, work: change.work() }
   match find(entries, painter, change.title()) {
     some(at) => if entries[at].work() != change.work() { entries[at].revisions.push(revision) }
@@ -195,11 +209,8 @@ pub fn choose(show: Show, entries: [Entry], turn: Size, hung: [Size], taken: [St
   proved require are_sound(show, entries)
   claim is_strict_result(result, show, entries, turn, hung, taken)
 
-  var is_hung = List.filled(entries.size, false)
-  for at in hung { is_hung[at] = true }
-
-  first_with_room(false, show, entries, turn, is_hung, taken)
-    else first_with_room(true, show, entries, turn, is_hung, taken)
+  first_with_room(false, show, entries, turn, hung, taken)
+    else first_with_room(true, show, entries, turn, hung, taken)
 }
 
 fn first_with_room(
@@ -207,14 +218,24 @@ fn first_with_room(
   show: Show,
   entries: [Entry],
   turn: Size,
-  is_hung: [Bool],
+  hung: [Size],
   taken: [Stretch],
 ) -> Spot? {
-  require is_hung.size == entries.size
   proved require are_sound(show, entries)
+  claim is_first_with_room(result, is_fallback, show, entries, turn, hung, taken)
+
+  var is_hung = List.filled(entries.size, false)
+  for at in hung { is_hung[at] = true }
 
   painter = show.painter_of(turn)
+  prove every at in 0..entries.size { is_hung[at] == hung.has(at) }
   for at, entry in entries {
+    invariant every skipped in 0..at {
+      if unhung(show, entries, skipped, turn, hung) is some(work) {
+        not work.has_room(is_fallback or work.or_nearest, show, taken)
+      }
+    }
+
     if entry.painter != painter or is_hung[at] { continue }
     work = entry.work_in(turn) else continue
     spot = work.best_spot(is_fallback or work.or_nearest, show, taken) else continue
@@ -222,4 +243,45 @@ fn first_with_room(
   }
 
   none
+}
+
+// Other turns can only take works and space away. So a result stands unless they take its own.
+pub proof fn result_stands(
+  found: Spot?,
+  show: Show,
+  entries: [Entry],
+  turn: Size,
+  hung: [Size],
+  taken: [Stretch],
+  more_hung: [Size],
+  more_taken: [Stretch],
+) {
+  require is_strict_result(found, show, entries, turn, hung, taken)
+  require every at in hung { more_hung.has(at) }
+  require every place in taken { more_taken.has(place) }
+  require if found is some(spot) {
+    (every at in more_hung { hung.has(at) }) and every place in more_taken {
+      taken.has(place) or space.are_apart(place, spot.place, show.gap)
+    }
+  }
+
+  claim is_strict_result(found, show, entries, turn, more_hung, more_taken)
+}
+
+// A turn's result depends only on the list that it sees.
+pub proof fn same_list_same_result(
+  found: Spot?,
+  show: Show,
+  was: [Entry],
+  now: [Entry],
+  turn: Size,
+  hung: [Size],
+  taken: [Stretch],
+) {
+  require look_the_same(was, now, turn) and is_strict_result(found, show, was, turn, hung, taken)
+  claim is_strict_result(found, show, now, turn, hung, taken)
+
+  prove every at in 0..now.size {
+    unhung(show, now, at, turn, hung) == unhung(show, was, at, turn, hung)
+  }
 }

@@ -244,13 +244,21 @@ pub spec fn ListRequest.names(self, show: Show, painter: Size) -> Bool {
 spec fn ListChange.means(self, change: Edit, show: Show) -> Bool {
   match self {
     :put(title, canvas, wishes, or_nearest) => change is :put(work)
+      and change.title() == title
+      and change.work() == work
       and work.title == title
       and work.canvas == canvas
       and work.or_nearest == or_nearest
       and work.wishes.size == wishes.size
       and every rank, wish in wishes { wish.means(work.wishes[rank], show) }
-    :withdraw(title) => change is :withdraw(same) and same == title
+    :withdraw(title) => change is :withdraw(_) and change.title() == title and change.work() is none
   }
+}
+
+spec fn ListChange.names_missing_wall(self, name: Str, show: Show) -> Bool {
+  self is :put(_, _, wishes, _)
+    and (any wish in wishes { wish.wall == name })
+    and every wall in show.walls { not is_same_name(wall.name, name) }
 }
 
 // The named painter's list has the change that was typed, which there was no reason to refuse. No
@@ -270,13 +278,13 @@ pub spec fn ListRequest.is_recorded(self, was: Draft, next: Draft) -> Bool {
 
 // What each refusal tells the painter.
 pub spec fn Refused.is_true_of_list(self, request: ListRequest, draft: Draft) -> Bool {
+  opaque
+
   show = draft.show
   match self {
     :no_painter(name) => name == request.painter
       and every painter in show.painters { not is_same_name(painter, name) }
-    :no_wall(name) => request.change is some(:put(_, _, wishes, _))
-      and (any wish in wishes { wish.wall == name })
-      and every wall in show.walls { not is_same_name(wall.name, name) }
+    :no_wall(name) => request.change is some(typed) and typed.names_missing_wall(name, show)
     :in_list(refusal, _) => request.change is some(typed) and any painter in 0..show.painters.size {
       request.names(show, painter) and any change: Edit {
         typed.means(change, show) and refusal.is_true(draft, painter, change)
@@ -294,6 +302,9 @@ pub fn ListRequest.owner(self, show: Show) -> Size {
 
 fn ListChange.as_edit(self, show: Show) -> Edit {
   claim if succeeds { @means(result, show) }
+  claim if fails refused {
+    refused is :no_wall(name) and @names_missing_wall(name, show)
+  }
 
   match self {
     :put(title, canvas, wishes, or_nearest) =>

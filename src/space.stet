@@ -121,12 +121,24 @@ pub fn nearest_fit(canvas: Canvas, wall: Stretch, wish: Stretch, taken: [Stretch
 
   // There's a hole before each neighbor, and one after the last.
   for at in 0..neighbors.size + 1 {
+    invariant wall.left <= from
+    invariant every passed in 0..min(at, neighbors.size) { neighbors[passed].right + gap <= from }
+    invariant if best is some(held) { fits(canvas, wall, held, taken, gap) }
+
+    // Each place that fits is still ahead, or is no nearer than the best so far.
+    invariant every x: Cm {
+      if fits(canvas, wall, x, taken, gap) {
+        (at <= neighbors.size and from <= x)
+          or (best is some(held) and is_as_near(canvas, held, x, wish))
+      }
+    }
+
     end = if at < neighbors.size { min(neighbors[at].left - gap, wall.right) } else { wall.right }
     if from + canvas.width <= end {
       left = aim.floor_div(2).clamp(from, end - canvas.width)
-      if not (best is some(held) and (2 * held - aim).abs() <= (2 * left - aim).abs()) {
-        best = left
-      }
+      held = best else left
+      is_better = ((2 * left - aim).abs(), left) < ((2 * held - aim).abs(), held)
+      best = if is_better { left } else { held }
     }
 
     if at < neighbors.size { from = max(from, neighbors[at].right + gap) }
