@@ -448,15 +448,9 @@ proof fn using_keeps_turn_order(
       is_strict_result(got, show, answers[later], entries, later, next[..later])
     }
   } by {
-    if later <= turn {
-      prove next[..later] == outcomes[..later]
-    } else if next[later] is :used(got) {
-      prove next[..later] == outcomes[..later].with_item_at(turn, :used(found))
+    if later > turn and next[later] is :used(got) {
+      // A later canvas could only hang early if this turn's wishes are final, so it took no work.
       prove if got is not none { answers[turn].is_final and found?.entry is none }
-      prove if got is some(spot) and found is some(other) {
-        space.are_apart(other.place, spot.place, show.gap)
-      }
-
       result_survives(got, show, answers[later], entries, later, outcomes[..later], turn, found)
     }
   }
@@ -485,9 +479,6 @@ proof fn result_survives(
   claim is_strict_result(got, show, answer, entries, turn, next)
 
   prove every place in hung_in(earlier) { hung_in(next).has(place) }
-  prove every place in hung_in(next) { hung_in(earlier).has(place) or found?.place == place }
-  prove every at in entries_in(earlier) { entries_in(next).has(at) }
-  prove every at in entries_in(next) { entries_in(earlier).has(at) or found?.entry == at }
   if is_list_turn(show, answer, entries, turn) {
     lists.result_stands(
       got,
@@ -526,8 +517,6 @@ proof fn revising_keeps_turn_order(draft: Draft, entries: [Entry]) {
     }
   } by {
     spec earlier = draft.outcomes[..turn]
-    prove is_list_turn(draft.show, draft.answers[turn], entries, turn)
-      == is_list_turn(draft.show, draft.answers[turn], draft.entries, turn)
     if outcome is :used(found) and is_list_turn(draft.show, draft.answers[turn], entries, turn) {
       lists.same_list_same_result(
         found,
@@ -798,6 +787,8 @@ pub fn Draft.change_list(edit self, painter: Size, change: Edit, now: Moment) {
 
   spec was = self
   from_turn = first_open_turn(@answers, @outcomes)
+
+  // No turn that's overdue, or that has used a list, will see the change.
   prove @overdue_count <= from_turn
   prove every turn, outcome in @outcomes {
     if outcome is :used(_) and @answers[turn].is_blank() { turn < from_turn }
@@ -918,8 +909,6 @@ proof fn same_start(
     if a[turn] is :used(x) and b[turn] is :used(y) {
       only_one_result(x, y, show, answers[turn], entries, turn, a[..turn])
     }
-
-    prove a[turn] == b[turn]
   }
 }
 

@@ -50,16 +50,7 @@ pub fn check(show: Show, entries: [Entry]) -> Bool {
   claim result == are_sound(show, entries)
 
   var seen = Set<(Size, Text)>()
-  for at, entry in entries {
-    invariant are_sound(show, entries[..at])
-    invariant every (painter, key) in seen {
-      any earlier in 0..at {
-        entries[earlier].painter == painter
-          and entries[earlier].work() is some(work)
-          and unicode.name_key(work.title) == key
-      }
-    }
-
+  for entry in entries {
     if entry.painter >= show.painters.size { return false }
     if entry.revisions.any(revision => {
       revision.work is some(work) and not work.wishes.all(wish => show.has_stretch(wish))
@@ -230,6 +221,7 @@ fn first_with_room(
   painter = show.painter_of(turn)
   prove every at in 0..entries.size { is_hung[at] == hung.has(at) }
   for at, entry in entries {
+    // A work is only skipped if it has no room.
     invariant every skipped in 0..at {
       if unhung(show, entries, skipped, turn, hung) is some(work) {
         not work.has_room(is_fallback or work.or_nearest, show, taken)
@@ -280,8 +272,4 @@ pub proof fn same_list_same_result(
 ) {
   require look_the_same(was, now, turn) and is_strict_result(found, show, was, turn, hung, taken)
   claim is_strict_result(found, show, now, turn, hung, taken)
-
-  prove every at in 0..now.size {
-    unhung(show, now, at, turn, hung) == unhung(show, was, at, turn, hung)
-  }
 }

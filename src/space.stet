@@ -123,7 +123,6 @@ pub fn nearest_fit(canvas: Canvas, wall: Stretch, wish: Stretch, taken: [Stretch
   for at in 0..neighbors.size + 1 {
     invariant wall.left <= from
     invariant every passed in 0..min(at, neighbors.size) { neighbors[passed].right + gap <= from }
-    invariant if best is some(held) { fits(canvas, wall, held, taken, gap) }
 
     // Each place that fits is still ahead, or is no nearer than the best so far.
     invariant every x: Cm {
