@@ -261,7 +261,12 @@ pub data Saved {
   entries: List<Entry> = [],
 }
 
-pub Saved is Json { is_saved = true }
+// An earlier version refuses a field that it doesn't know, so `entries` is left out while it's
+// empty.
+pub Saved is Json {
+  is_saved = true
+  omits_defaults = true
+}
 
 pub fn Draft.saved(self) -> Saved {
   Saved {

@@ -361,6 +361,18 @@ fn write_show_without_lists(painters: Str, deadlines: Str, answers: [Str]) {
 
 const distant_deadlines = `"first_deadline":"2099-03-01T18:00:00.000Z","turn_time":86400`
 
+test "a show without works is saved as it was before there were lists" with scenarios {
+  at_noon(() => {
+    sized = `{"wishes":[],"is_final":false,"canvas":"90x60"}`
+    write_show_without_lists(`"Ann"`, distant_deadlines, [sized, no_answer])
+    expected = read_file("show/turns.json")
+
+    write_show_without_lists(`"Ann"`, distant_deadlines, [no_answer; 2])
+    expect run_command("show canvas Ann 1 90x60").exit_code == 0
+    expect read_file("show/turns.json") == expected
+  })
+}
+
 test "a listed work hangs when its turn comes, and then can't be replaced" with scenarios {
   at_noon(() => {
     write_show_without_lists(`"Ann","Bob","Cy"`, distant_deadlines, [no_answer; 6])
