@@ -52,12 +52,13 @@ None.
 - Titles follow the same rules, but may hold a colon. `work` with any other title is a bad command
   line. Replacing a work takes the title's new spelling.
 - A work that hangs stays on the list. A title that's withdrawn and listed again goes to the end.
-- Withdrawing the last work empties the list, so the painter's waiting turns get the standard canvas
-  at their deadlines again.
+- Withdrawing the only work empties the list, so the painter's turns with no answer get the standard
+  canvas at their deadlines again.
 - A turn's own answer can't be taken back, so that turn never uses the list again.
 - A work's wishes may be too small for it, since they're never final.
 - A nearest place is in whole centimetres, like any other.
 - A painter with no turn left for the list can't add or replace a work, but can still withdraw one.
+- A refused change to a list still advances the turns.
 - In the plan, a free stretch leaves out the gaps at its ends. Until the plan is final, a waiting
   turn may still take it.
 - Deadlines are shown in the reader's own time zone.

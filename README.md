@@ -15,6 +15,9 @@ Build it with `stet build`, and put `tmp/main` on your PATH as `walls`.
     walls spring wish Cy 1 north:100-400 south --canvas 150x100    # has to wait for Ann
     walls spring canvas Ann 1 200x140                # Ann hangs, and then Cy
     walls spring pass Cy 2
+    walls spring work Ann Harbour 120x90 north:0-300 south --or-nearest    # for any open turn
+    walls spring works Ann                           # her list, and where each work hangs
+    walls spring withdraw Ann Harbour
     walls spring status                              # each turn, and what it's waiting for
     walls spring plan                                # each wall, with what's still free
     walls spring watch                               # follows the turns until the plan is final
@@ -35,12 +38,36 @@ painter's name is the round. A wish is a whole wall or a stretch of one, and wis
 - **Early.** A turn doesn't wait for earlier ones if their wishes are all final, and lie at least
   the gap away from the place that it would get. So any saved answer may be acted on at once.
 
-The exit code is 0 for success, 1 if the answer or a second `init` was refused, 2 for a bad command
-line, and 3 for trouble with the folder or the output. After 3 or a crash, an answer may or may not
-have been saved: look at `status`, or send it again, which can't use a second turn.
+## One list for the whole show
+`work` adds a titled work, with its size and wishes, to the end of a painter's list. Repeating a
+title replaces that work in its position. A work that hangs can't be replaced or withdrawn, and
+**it may hang as soon as it's listed,** so list the best one first.
 
-An answer counts from when it gets the folder's lock, and not from when you send it. A suspended
-command, or anything else that holds the lock, can make your answer late.
+A turn uses the list if the list isn't empty, and the turn has no answer of its own by `wish`,
+`canvas` or `pass`. `work` is refused if each of the painter's turns is used or has its own answer.
+
+- **In turn.** It takes the first unhung work that can hang: as far left as possible in its first
+  wish that has room, or else, with `--or-nearest`, at its nearest place. Skipped works stay for
+  later turns. If no work can hang, the turn waits.
+- **The nearest place** is on the wall of the best wish whose wall has room anywhere. It's the free
+  place whose centre is closest to that wish's, and the left one on a tie. If none of those walls
+  has room, it's the first free space.
+- **The fallback.** If no work can hang at the deadline, the turn takes the first unhung work that
+  has a nearest place, or else hangs nothing. It never gets the standard canvas.
+- **Early.** A work's wishes are never final, so the turn holds up later ones while it waits. It may
+  itself be used early, like any other.
+
+Once a work has been listed, earlier versions of the program call the show damaged, and leave it
+alone. So everyone should have this version first, and start `watch` again.
+
+## Sharing the folder
+The exit code is 0 for success, 1 if an answer, a command on a list or a second `init` was refused,
+2 for a bad command line, and 3 for trouble with the folder or the output. After 3 or a crash, an
+answer or a change to a list may or may not have been saved: look at `status` or `works`, or send it
+again, which can't use a second turn.
+
+An answer or a change to a list counts from when it gets the folder's lock, and not from when you
+send it. A suspended command, or anything else that holds the lock, can make it late.
 
 If you swap the folder's turns.json for a backup, it's trusted. Start `watch` again afterwards.
 
@@ -48,12 +75,12 @@ To share the folder among several accounts, give it their group and mode 2775, a
 umask 002. Keep it on a local disk, since a folder's lock may not reach other machines.
 
 ## What's proved, and what's tested
-### Proved, for every show and for any answers in any order
+### Proved, for every show and for any answers and changes to lists in any order
 **Turns**
 - The first round goes as the painters were listed, and each later one is the last one backwards.
   In a show that `init` starts, the deadlines begin at the one given and are the turn time apart.
-- Each used turn has exactly the place that strict turn order gives it from the accepted answers, so
-  the final plan doesn't depend on timing.
+- Each used turn has exactly the place that strict turn order gives it from the accepted answers and
+  from the lists that the turns saw. Given those, the final plan doesn't depend on timing.
 - Each canvas is wholly on its wall, and at least the gap away from every other.
 - A used turn and its answer never change. An answer at or after the deadline is refused.
 - No turn gets the fallback before its deadline, and none is left waiting past it, or when the rules
@@ -69,15 +96,28 @@ umask 002. Keep it on a local disk, since a folder's lock may not reach other ma
   reason.
 - A refused answer leaves every saved answer as it was.
 - The reason for each refusal of an answer is true, and a valid answer for a waiting turn is never
-  refused before its deadline. But if the turn already has wishes and a size, then an earlier turn's
-  deadline may use it on those first, and the new answer is refused for that reason.
+  refused before its deadline. But if the turn already has wishes and a size, or uses the list, then
+  an earlier turn's deadline may use it first, and the new answer is refused for that reason.
 - An answer exits with 0 only after it's saved, and with 1 just when it's refused.
+
+**Lists**
+- A turn that uses the list gets the work and the place that the rules above give in strict turn
+  order, and never the standard canvas. No other turn takes a work.
+- A waiting turn that uses the list sees it as it now stands. No change reaches a turn that's used,
+  or one whose deadline has passed.
+- Each work hangs at most once, in its own painter's turn and at its own size. A work that hangs is
+  still on the list as it was, so a withdrawn one never hangs.
+- An accepted work is saved for the painter who was named, as it was typed: in its title's position,
+  or else at the end. A withdrawal removes just that title. No other work and no answer changes.
+- `works`, an answer and a refused change leave every list as it was.
+- A command on a list is only refused for a reason that's true once passed deadlines are applied.
+  It exits with 0 only after it's saved, and with 1 just when it's refused.
 
 **The folder**
 - The clock and the file are read after the folder's exclusive lock is taken, and that same lock is
   still held at the save. (The file can only be saved through the value that owns the lock.)
-- Whatever is saved reads back as the same show, answers and turns, and is never called damaged.
-- The file is only replaced when an answer or a turn has changed.
+- Whatever is saved reads back as the same show, answers, lists and turns, and is never called damaged.
+- The file is only replaced when an answer, a list or a turn has changed.
 
 **The plan**
 - A wall's rows go from left to right, and have each of its canvases once, at its own place.
@@ -87,20 +127,26 @@ umask 002. Keep it on a local disk, since a folder's lock may not reach other ma
 They begin with the options that Stet's command-line library returns. Reading a wall, a wish or a
 size is proved for text that's written as the program prints it. They end at the calls that lock,
 read and save the file, and at the plan's rows before those become text. They take the clock as
-given, and which names count as the same. They say nothing of a run that crashes.
+given, and which names or titles count as the same. They say nothing of a run that crashes.
 
 ### Only tested
 - Which argument fills which option, and that a bad command line or a second `init` is refused.
-- All printed text. The plan is compared with a plain model's after generated answers, and the rest
-  with examples.
-- That a file from before final wishes were checked still opens, and runs as it did.
-- That `status`, `plan` and `watch` advance the turns, and when `watch` wakes.
+- All printed text. The plan is compared with a plain model's after generated answers, and so are
+  the lists and their turns' states after generated changes. The rest is compared with examples.
+- Which titles are allowed, and that `work` is refused if a passed deadline has only just used the
+  painter's last turn.
+- That a file from before final wishes were checked, or before there were lists, still opens and
+  runs as it did. It can take works, and until then it's saved in the same form.
+- That `status`, `plan`, `works` and `watch` advance the turns, and when `watch` wakes.
 - That commands at the same time act one after the other, even across a deadline, and that a kill, a
   power cut or a failing disk loses nothing that was reported. It's tested with one account only.
 
 ### Checked on every run
-The saved turns are worked out again from the saved answers, and a file that disagrees is refused.
-So is one that was edited to repeat a name, or to have a standard canvas that fits on no wall.
+The saved turns are worked out again from the saved answers and lists, and a file that disagrees is
+refused. So is one that was edited to repeat a name or a painter's title, or to have a standard
+canvas that fits on no wall. For this, the file keeps works that were replaced or withdrawn.
+
 The time grows with the number of walls, and with the square of the number of canvases. It's about
 0.02 s for 500 canvases on 20 walls, and under a second for 5,000 on 100. For 50,000 it's from ten
-seconds to minutes, and other commands wait meanwhile.
+seconds to minutes, and other commands wait meanwhile. Works that turns have to skip add to that:
+it's about a second if 5,000 turns each skip 20, and two or three if 1,000 each skip 1,000.
