@@ -404,6 +404,9 @@ fn advance(
   claim has_gone_as_far_as_it_can(show, answers, entries, outcomes)
   claim every turn in 0..overdue_count { outcomes[turn] is not :waiting }
   claim every turn, outcome in old outcomes { outcome is :waiting or outcomes[turn] == outcome }
+  claim if sees_latest_lists(answers, entries, old outcomes) {
+    sees_latest_lists(answers, entries, outcomes)
+  }
 
   var taken = List<Stretch>(), hung = List<Size>()
   for turn, answer in answers {

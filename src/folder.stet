@@ -4,7 +4,7 @@ import io
 import json
 import ./draft { Draft, Saved }
 import ./locked { LockedFile }
-import ./request { Refused, Submission }
+import ./request { Refused, Submission, recorded_across_deadlines }
 import ./show { Show }
 
 pub type Problem = no_show | show_exists | damaged(Text)
@@ -113,10 +113,16 @@ pub fn visit(path: Path, request: Submission? = none) -> Draft {
   was = load(file)
   var current = copy was
   current.catch_up(now)
+  spec caught_up = current
   if request is some(asked) {
     asked.submit(edit current, now) catch refused {
       save(file, was, current)
       fail refused
+    }
+
+    // This step keeps the proof quick.
+    if asked is :list(change) {
+      proof recorded_across_deadlines(change, was, caught_up, current)
     }
   }
 

@@ -1,5 +1,8 @@
 // A painter's command, in the names that they typed.
-import ./draft { Answer, Draft, ListRefusal, Refusal, keeps_used_lists, new_final_wishes_have_room }
+import ./draft {
+  Answer, Draft, ListRefusal, Refusal, keeps_used_lists, keeps_used_turns,
+  new_final_wishes_have_room,
+}
 import ./lists { Edit }
 import ./report
 import ./show { Show, is_same_name }
@@ -268,10 +271,34 @@ pub spec fn ListRequest.is_recorded(self, was: Draft, next: Draft) -> Bool {
     @names(was.show, painter) and match @change {
       none => next.entries == was.entries
       some(typed) => any change: Edit {
-        typed.means(change, was.show)
-          and lists.is_revised(was.entries, next.entries, painter, change.title(), change.work())
-          and every refusal: ListRefusal { not refusal.is_true(was, painter, change) }
+        typed.means(change, was.show) and is_made(change, painter, was, next)
       }
+    }
+  }
+}
+
+spec fn is_made(change: Edit, painter: Size, was: Draft, next: Draft) -> Bool {
+  opaque
+
+  lists.is_revised(was.entries, next.entries, painter, change.title(), change.work())
+    and every refusal: ListRefusal { not refusal.is_true(was, painter, change) }
+}
+
+// Passed deadlines can only add reasons to refuse a change.
+pub proof fn recorded_across_deadlines(
+  request: ListRequest,
+  was: Draft,
+  later: Draft,
+  next: Draft,
+) {
+  require later.answers == was.answers
+    and later.entries == was.entries
+    and keeps_used_turns(was, later)
+  claim if request.is_recorded(later, next) { request.is_recorded(was, next) }
+
+  prove every change: Edit {
+    every painter: Size {
+      if is_made(change, painter, later, next) { is_made(change, painter, was, next) }
     }
   }
 }
@@ -326,6 +353,8 @@ pub fn ListRequest.submit(self, edit draft: Draft, now: Moment) {
   draft.change_list(painter, change, now) catch refusal {
     fail Refused.in_list(refusal, "{draft.show.painters[painter]}, {change.title()}")
   }
+
+  prove is_made(change, painter, old draft, draft)
 }
 
 pub fn Submission.submit(self, edit draft: Draft, now: Moment) {
