@@ -32,7 +32,8 @@ None.
 - Unless a turn uses the list, the fallback is the painter's wishes, and then the first free space
   unless they're final. It uses the standard canvas if they gave no size.
 - A complete saved answer, or a listed work, may be used before its turn's deadline.
-- An answer counts by the time at which it gets the folder's lock. At the deadline itself, it's late.
+- An answer, or a change to a list, counts by the time at which it gets the folder's lock. At the
+  deadline itself, it's late.
 - A clock that's set back reopens nothing. One that's set forward closes turns for good.
 - "Final" fixes the stretches and not the size, which stays open until the turn is used.
 - An answer that would make wishes final is refused if the turn has a size, and any of them is

@@ -116,7 +116,8 @@ umask 002. Keep it on a local disk, since a folder's lock may not reach other ma
 **The folder**
 - The clock and the file are read after the folder's exclusive lock is taken, and that same lock is
   still held at the save. (The file can only be saved through the value that owns the lock.)
-- Whatever is saved reads back as the same show, answers, lists and turns, and is never called damaged.
+- Whatever is saved reads back as the same show, answers, lists and turns, and is never called
+  damaged.
 - The file is only replaced when an answer, a list or a turn has changed.
 
 **The plan**
