@@ -1,7 +1,13 @@
 # Notes
 
 ## Open questions about the spec
-None.
+**May `extend` go past the deadline of a later turn that's still waiting?** The ticket doesn't list
+that as a refusal, but for now it's refused, unless the two turns can't interfere. Say that Ann's
+turn is extended past Bob's deadline, and she hasn't chosen when his comes. Hanging his canvas then
+breaks strict order (rule 1), giving her the fallback breaks rule 14, and making him wait moves his
+deadline for the fallback (rule 15). So the later turns have to be extended first, from the last one
+back. If the owner would rather have Bob wait, it needs deciding whether a change to his list still
+counts meanwhile, since rules 12 and 13 would then let it count after his deadline.
 
 ## Rules that must always hold
 1. I get exactly the place that I'd have got if we had all chosen in strict turn order, from the
@@ -14,7 +20,7 @@ None.
 6. Final wishes stay final, and my canvas goes nowhere else.
 7. What I was told is saved stays saved, through a crash, a power cut or somebody else's command.
 8. What's saved is what I typed, for the turn or the work that I named. If it's refused, the reason
-   is true, and my earlier answer and my list are as they were.
+   is true, and my earlier answer, my list and my deadline are as they were.
 9. Every show that the program has saved, in this version or an earlier one, still opens, with the
    same turns and the same plan, and can take works.
 10. The plan has my canvas once, at its place, and what it calls free has room.
@@ -23,17 +29,25 @@ None.
 12. Each of my works hangs at most once, at its own size, and never once I've withdrawn it.
 13. A turn that uses my list gets the work and the place that strict turn order gives, from my list
     as it stood when the turn was used. No later change to the list alters a used turn.
+14. Once I'm told of my new deadline, my turn doesn't get the fallback before it.
+15. Extending my turn moves no other turn's deadline.
 
 ## Other rules
 - Lengths are whole centimetres, up to 1,000,000,000, and a show has up to 1,000 rounds.
 - The gap is between canvases on one wall. A canvas may touch the end of a wall or of a wish.
-- Anyone who can write to the folder may answer for any painter.
-- Each turn has its own deadline, which is fixed at `init`.
+- Anyone who can write to the folder may answer for any painter, or extend any turn.
+- Each turn has its own deadline, which is set at `init`. Only `extend` moves it, and only later.
+- An extension may go up to a later turn's deadline. It may go past it if that turn is used, or if
+  both turns' wishes are final and lie at least the gap apart. A refusal names the first turn that's
+  in the way.
+- `extend` is refused for a used turn, even with the deadline that it already has. A refused
+  extension still advances the turns.
+- A deadline after the year 9999, in UTC, is a bad command line.
 - Unless a turn uses the list, the fallback is the painter's wishes, and then the first free space
   unless they're final. It uses the standard canvas if they gave no size.
 - A complete saved answer, or a listed work, may be used before its turn's deadline.
-- An answer, or a change to a list, counts by the time at which it gets the folder's lock. At the
-  deadline itself, it's late.
+- An answer, a change to a list or an extension counts by the time at which it gets the folder's
+  lock. At the deadline itself, it's late.
 - A clock that's set back reopens nothing. One that's set forward closes turns for good.
 - "Final" fixes the stretches and not the size, which stays open until the turn is used.
 - An answer that would make wishes final is refused if the turn has a size, and any of them is
