@@ -2,6 +2,7 @@
 part proofs/draft
 
 import json { Json }
+import ./deadlines { Deadline, Extensions, Overdue }
 import ./lists { Edit, Entry }
 import ./show { Show, is_same_name }
 import ./space { Canvas, Cm, Spot, Stretch }
@@ -33,19 +34,21 @@ pub type Draft {
   pub readonly answers: List<Answer>,
   pub readonly outcomes: List<Outcome>,
   pub readonly entries: List<Entry> = [],
-  pub readonly overdue_count: Size = 0,  // how many turns have been seen to reach their deadline
+  pub readonly extensions: Extensions = Map(),
+  pub readonly overdue: Overdue = Overdue {},
 }
   claim @show.is_sound()
-  claim @overdue_count <= @answers.size
+  claim @overdue.count <= @answers.size
   claim @answers.size == @outcomes.size == @show.painters.size * @show.rounds
   claim lists.are_sound(@show, @entries)
   claim follows_turn_order(@show, @answers, @entries, @outcomes)
   claim sees_latest_lists(@answers, @entries, @outcomes)
   claim early_turns_are_safe(@answers, @outcomes, @show.gap)
   // No turn outlasts its deadline, and none gets the fallback before it.
-  claim every turn in 0..@overdue_count { @outcomes[turn] is not :waiting }
-  claim gives_no_early_fallback(@answers, @entries, @outcomes, @overdue_count)
-  claim has_gone_as_far_as_it_can(@show, @answers, @entries, @outcomes)
+  claim overdue_turns_are_over(@answers, @outcomes, @overdue)
+  claim can_keep_deadlines(@show, @answers, @outcomes, @extensions)
+  claim gives_no_early_fallback(@answers, @entries, @outcomes, @overdue)
+  claim has_gone_as_far_as_it_can(@show, @answers, @entries, @outcomes, @overdue)
   claim every answer in @answers {
     every wish in answer.wishes { is_part_of_wall(wish, @show) }
   }
@@ -53,6 +56,8 @@ pub type Draft {
     keeps_used_turns(old self, self) and keeps_final_wishes(old self, self)
   }
   claim every method { keeps_used_lists(old self, self) }
+
+pub fn Draft.deadline(self, turn: Size) -> Moment { deadlines.deadline(@show, @extensions, turn) }
 
 spec fn is_on_wall(stretch: Stretch, show: Show) -> Bool {
   stretch.wall < show.walls.size
@@ -101,7 +106,7 @@ pub spec fn keeps_used_lists(was: Draft, now: Draft) -> Bool {
   was.outcomes.size == now.outcomes.size and every turn, answer in now.answers {
     if answer.is_blank() and not lists.look_the_same(was.entries, now.entries, turn) {
       was.outcomes[turn] is :waiting
-        and turn >= now.overdue_count
+        and not now.overdue.has(turn)
         and every entry in now.entries { entry.is_current_in(turn) }
     }
   }
@@ -137,11 +142,62 @@ spec fn gives_no_early_fallback(
   answers: [Answer],
   entries: [Entry],
   outcomes: [Outcome],
-  overdue: Size,
+  overdue: Overdue,
 ) -> Bool {
-  answers.size == outcomes.size and every turn in overdue..outcomes.size {
-    if outcomes[turn] is :used(found) { is_own_choice(found, answers[turn], entries, turn) }
+  answers.size == outcomes.size and every turn, outcome in outcomes {
+    if outcome is :used(found) and not overdue.has(turn) {
+      is_own_choice(found, answers[turn], entries, turn)
+    }
   }
+}
+
+// Each overdue turn is used. If it had no answer of its own, it comes before every turn that a
+// change to a list could reach.
+spec fn overdue_turns_are_over(answers: [Answer], outcomes: [Outcome], overdue: Overdue) -> Bool {
+  answers.size == outcomes.size and every turn, outcome in outcomes {
+    if overdue.has(turn) {
+      outcome is not :waiting and every earlier in 0..turn {
+        if answers[turn].is_blank() and outcomes[earlier] is :waiting { answers[earlier].is_final }
+      }
+    }
+  }
+}
+
+// An extension is later than the deadline that it replaces. And no turn is due before an earlier
+// one that it might have to wait for, so each can get its fallback on time and in strict order.
+spec fn can_keep_deadlines(
+  show: Show,
+  answers: [Answer],
+  outcomes: [Outcome],
+  extensions: Extensions,
+) -> Bool {
+  answers.size == outcomes.size and every turn, deadline in extensions {
+    turn < outcomes.size and show.deadline(turn) < deadline and every later in 0..outcomes.size {
+      not would_hold_up(show, answers, outcomes, extensions, turn, deadline, later)
+    }
+  }
+}
+
+// If `turn` had until `deadline`, then `later` might have to wait for it past its own.
+spec fn would_hold_up(
+  show: Show,
+  answers: [Answer],
+  outcomes: [Outcome],
+  extensions: Extensions,
+  turn: Size,
+  deadline: Moment,
+  later: Size,
+) -> Bool {
+  turn < later < outcomes.size == answers.size
+    and outcomes[turn] is :waiting
+    and outcomes[later] is :waiting
+    and deadlines.deadline(show, extensions, later) < deadline
+    and not never_waits_for(answers[later], answers[turn], show.gap)
+}
+
+// The later turn's wishes are final, and clear of everywhere that the earlier one could go.
+spec fn never_waits_for(later: Answer, earlier: Answer, gap: Cm) -> Bool {
+  later.is_final and every wish in later.wishes { stays_clear(earlier, wish, gap) }
 }
 
 spec fn hung_in(outcomes: [Outcome]) -> [Stretch] {
@@ -213,17 +269,19 @@ spec fn stays_clear(answer: Answer, place: Stretch, gap: Cm) -> Bool {
   answer.is_final and every wish in answer.wishes { space.are_apart(wish, place, gap) }
 }
 
-// The turn is waiting, although it could have its own choice and no earlier turn could interfere.
+// The turn is waiting, although it's overdue or could have its own choice, and no earlier turn
+// could interfere.
 spec fn is_ready(
   show: Show,
   answers: [Answer],
   entries: [Entry],
   outcomes: [Outcome],
+  overdue: Overdue,
   turn: Int,
 ) -> Bool {
   0 <= turn < answers.size == outcomes.size and outcomes[turn] is :waiting and any found: Spot? {
     is_strict_result(found, show, answers[turn], entries, turn, outcomes[..turn])
-      and is_own_choice(found, answers[turn], entries, turn)
+      and (overdue.has(turn) or is_own_choice(found, answers[turn], entries, turn))
       and every earlier in 0..turn {
         if found is some(spot) and outcomes[earlier] is :waiting {
           stays_clear(answers[earlier], spot.place, show.gap)
@@ -232,13 +290,34 @@ spec fn is_ready(
   }
 }
 
+// The turn is overdue and still waiting, although there's no earlier turn that it could wait for.
+spec fn is_left_overdue(
+  show: Show,
+  answers: [Answer],
+  outcomes: [Outcome],
+  overdue: Overdue,
+  turn: Size,
+) -> Bool {
+  turn < answers.size == outcomes.size
+    and overdue.has(turn)
+    and outcomes[turn] is :waiting
+    and every earlier in 0..turn {
+      if outcomes[earlier] is :waiting {
+        never_waits_for(answers[turn], answers[earlier], show.gap)
+      }
+    }
+}
+
 spec fn has_gone_as_far_as_it_can(
   show: Show,
   answers: [Answer],
   entries: [Entry],
   outcomes: [Outcome],
+  overdue: Overdue,
 ) -> Bool {
-  every turn in 0..outcomes.size { not is_ready(show, answers, entries, outcomes, turn) }
+  every turn in 0..outcomes.size {
+    not is_ready(show, answers, entries, outcomes, overdue, turn)
+  }
 }
 
 pub fn Draft.new(take show: Show) -> Draft {
@@ -259,10 +338,12 @@ pub data Saved {
   outcomes: List<Outcome>,
   overdue_count: Size,
   entries: List<Entry> = [],
+  extensions: Extensions = Map(),
+  other_overdue: Set<Size> = Set(),
 }
 
-// An earlier version refuses a field that it doesn't know, so `entries` is left out while it's
-// empty.
+// An earlier version refuses a field that it doesn't know, so the last three are left out while
+// they're empty.
 pub Saved is Json {
   is_saved = true
   omits_defaults = true
@@ -273,8 +354,10 @@ pub fn Draft.saved(self) -> Saved {
     show: @show,
     answers: @answers,
     outcomes: @outcomes,
-    overdue_count: @overdue_count,
+    overdue_count: @overdue.count,
     entries: @entries,
+    extensions: @extensions,
+    other_overdue: @overdue.others,
   }
 }
 
@@ -289,23 +372,26 @@ pub fn Draft.restore(saved: Saved) -> Draft? {
     if draft.saved() == saved { result == draft }
   }
 
-  Saved { show, answers, outcomes, overdue_count, entries } = saved
+  Saved { show, answers, outcomes, overdue_count, entries, extensions, other_overdue } = saved
   if answers.size != show.turn_count() or overdue_count > answers.size { return none }
   if not answers.all(answer => answer.wishes.all(wish => show.has_stretch(wish))) { return none }
   if not lists.check(show, entries) { return none }
 
+  overdue = Overdue { count: overdue_count, others: other_overdue }
   var derived = List.filled(answers.size, Outcome.waiting)
-  advance(show, answers, entries, edit derived, overdue_count)
+  advance(show, answers, entries, edit derived, overdue)
   prove every draft: Draft {
     if draft.saved() == saved { draft.outcomes == derived }
   } by {
     same_start(
-      show, answers, entries, draft.outcomes, derived, overdue_count, overdue_count, derived.size,
+      show, answers, entries, draft.outcomes, derived, draft.overdue, overdue, derived.size,
     )
   }
 
   if derived != outcomes or not has_no_stale_list(answers, entries, outcomes) { return none }
-  Draft { show, answers, outcomes, entries, overdue_count }
+  if not has_no_open_overdue_turn(answers, outcomes, overdue) { return none }
+  if not has_no_bad_extension(show, answers, outcomes, extensions) { return none }
+  Draft { show, answers, outcomes, entries, extensions, overdue }
 }
 
 // Returns the first turn that's waiting and could still go anywhere, or else the number of turns.
@@ -332,6 +418,63 @@ fn has_no_stale_list(answers: [Answer], entries: [Entry], outcomes: [Outcome]) -
   }
 
   true
+}
+
+fn has_no_open_overdue_turn(answers: [Answer], outcomes: [Outcome], overdue: Overdue) -> Bool {
+  require answers.size == outcomes.size
+  claim result == overdue_turns_are_over(answers, outcomes, overdue)
+
+  open = first_open_turn(answers, outcomes)
+  not any turn, outcome in outcomes {
+    overdue.has(turn) and (outcome is :waiting or (turn > open and answers[turn].is_blank()))
+  }
+}
+
+fn has_no_bad_extension(
+  show: Show,
+  answers: [Answer],
+  outcomes: [Outcome],
+  extensions: Extensions,
+) -> Bool {
+  require answers.size == outcomes.size
+  claim result == can_keep_deadlines(show, answers, outcomes, extensions)
+
+  for turn, deadline in extensions {
+    if turn >= outcomes.size or deadline <= show.deadline(turn) { return false }
+    if first_held_up(show, answers, outcomes, extensions, turn, deadline) is not none {
+      return false
+    }
+  }
+
+  true
+}
+
+// Returns the first turn that might have to wait past its own deadline, if `turn` had this one.
+fn first_held_up(
+  show: Show,
+  answers: [Answer],
+  outcomes: [Outcome],
+  extensions: Extensions,
+  turn: Size,
+  deadline: Moment,
+) -> Size? {
+  require turn < answers.size == outcomes.size
+  claim if result is some(later) {
+    would_hold_up(show, answers, outcomes, extensions, turn, deadline, later)
+  }
+
+  claim every later in 0..(result else outcomes.size) {
+    not would_hold_up(show, answers, outcomes, extensions, turn, deadline, later)
+  }
+
+  if outcomes[turn] is not :waiting { return none }
+  for later in turn + 1..outcomes.size {
+    if outcomes[later] is not :waiting { continue }
+    if deadlines.deadline(show, extensions, later) >= deadline { continue }
+    if answers[later].may_wait_for(answers[turn], show.gap) { return later }
+  }
+
+  none
 }
 
 fn uses_list(show: Show, answer: Answer, entries: [Entry], turn: Size) -> Bool {
@@ -373,6 +516,10 @@ fn Answer.may_need(self, place: Stretch, gap: Cm) -> Bool {
   not @is_final or @wishes.any(wish => not space.are_apart(wish, place, gap))
 }
 
+fn Answer.may_wait_for(self, earlier: Answer, gap: Cm) -> Bool {
+  not @is_final or @wishes.any(wish => earlier.may_need(wish, gap))
+}
+
 // Whether the turn is sure to get `found`, whatever the waiting turns before it do. They can only
 // take space away, so the best spot stays the best unless they can touch that very spot.
 fn is_certain(found: Spot?, turn: Size, answers: [Answer], outcomes: [Outcome], gap: Cm) -> Bool {
@@ -384,25 +531,28 @@ fn is_certain(found: Spot?, turn: Size, answers: [Answer], outcomes: [Outcome], 
   }
 }
 
-// Uses every turn that can be used, given how many are overdue. One pass is enough, since no turn
+// Uses every turn that can be used, given which are overdue. One pass is enough, since no turn
 // waits for a later one.
 fn advance(
   show: Show,
   answers: [Answer],
   entries: [Entry],
   edit outcomes: List<Outcome>,
-  overdue_count: Size,
+  overdue: Overdue,
 ) {
-  require overdue_count <= answers.size == outcomes.size
+  require answers.size == outcomes.size
   proved require lists.are_sound(show, entries)
   proved require follows_turn_order(show, answers, entries, outcomes)
   proved require early_turns_are_safe(answers, outcomes, show.gap)
-  proved require gives_no_early_fallback(answers, entries, outcomes, overdue_count)
+  proved require gives_no_early_fallback(answers, entries, outcomes, overdue)
   claim follows_turn_order(show, answers, entries, outcomes)
   claim early_turns_are_safe(answers, outcomes, show.gap)
-  claim gives_no_early_fallback(answers, entries, outcomes, overdue_count)
-  claim has_gone_as_far_as_it_can(show, answers, entries, outcomes)
-  claim every turn in 0..overdue_count { outcomes[turn] is not :waiting }
+  claim gives_no_early_fallback(answers, entries, outcomes, overdue)
+  claim has_gone_as_far_as_it_can(show, answers, entries, outcomes, overdue)
+  claim every turn in 0..outcomes.size {
+    not is_left_overdue(show, answers, outcomes, overdue, turn)
+  }
+
   claim every turn, outcome in old outcomes { outcome is :waiting or outcomes[turn] == outcome }
   claim if sees_latest_lists(answers, entries, old outcomes) {
     sees_latest_lists(answers, entries, outcomes)
@@ -415,8 +565,13 @@ fn advance(
     // Each turn that's used, early or not, keeps its strict result as this pass uses others.
     invariant follows_turn_order(show, answers, entries, outcomes)
     invariant early_turns_are_safe(answers, outcomes, show.gap)
-    invariant every earlier in 0..turn { not is_ready(show, answers, entries, outcomes, earlier) }
-    invariant every earlier in 0..min(turn, overdue_count) { outcomes[earlier] is not :waiting }
+    invariant every earlier in 0..turn {
+      not is_ready(show, answers, entries, outcomes, overdue, earlier)
+    }
+
+    invariant every earlier in 0..turn {
+      not is_left_overdue(show, answers, outcomes, overdue, earlier)
+    }
 
     if outcomes[turn] is :waiting {
       found = if uses_list(show, answer, entries, turn) {
@@ -425,7 +580,7 @@ fn advance(
         choose(show, answer, taken)
       }
 
-      is_due = turn < overdue_count or is_as_wished(found, answer, entries, turn)
+      is_due = overdue.has(turn) or is_as_wished(found, answer, entries, turn)
       if is_due and is_certain(found, turn, answers, outcomes, show.gap) {
         proof using_keeps_turn_order(show, answers, entries, outcomes, turn, found)
         outcomes[turn] = :used(found)
@@ -440,15 +595,19 @@ fn advance(
 // A turn becomes overdue when its deadline comes, and in no other way.
 pub spec fn counts_overdue_turns(was: Draft, next: Draft, now: Moment) -> Bool {
   every turn in 0..next.answers.size {
-    (turn < next.overdue_count) == (turn < was.overdue_count or next.show.deadline(turn) <= now)
+    next.overdue.has(turn) == (was.overdue.has(turn) or next.deadline(turn) <= now)
   }
+}
+
+spec fn have_same_overdue_turns(a: Draft, b: Draft) -> Bool {
+  every turn in 0..a.answers.size { a.overdue.has(turn) == b.overdue.has(turn) }
 }
 
 // Gives the fallback to each turn whose deadline has come. A clock that goes back reopens nothing.
 pub fn Draft.catch_up(edit self, now: Moment) {
-  claim @answers == old @answers and @entries == old @entries
+  claim @answers == old @answers and @entries == old @entries and @extensions == old @extensions
   claim counts_overdue_turns(old self, self, now)
-  claim if @overdue_count == old @overdue_count { @outcomes == old @outcomes } by {
+  claim if have_same_overdue_turns(old self, self) { @outcomes == old @outcomes } by {
     timing_never_matters(old self, self)
   }
 
@@ -456,8 +615,18 @@ pub fn Draft.catch_up(edit self, now: Moment) {
     if (old self).is_open(turn, now) { @is_open(turn, now) }
   }
 
-  @overdue_count = max(@overdue_count, @show.overdue_count(now))
-  advance(@show, @answers, @entries, edit @outcomes, @overdue_count)
+  @overdue = @overdue.at(now, @show, @extensions)
+  advance(@show, @answers, @entries, edit @outcomes, @overdue)
+}
+
+// Returns the soonest deadline of a waiting turn, or none once the plan is final.
+pub fn Draft.next_deadline(self) -> Moment? {
+  var waiting = List<Moment>()
+  for turn, outcome in @outcomes {
+    if outcome is :waiting { waiting.push(@deadline(turn)) }
+  }
+
+  waiting.min()
 }
 
 pub table HoldUp | words: Str {
@@ -548,9 +717,9 @@ spec fn is_too_small(wish: Stretch, canvas: Canvas, show: Show) -> Bool {
 pub spec fn Draft.is_open(self, turn: Size, now: Moment) -> Bool {
   turn < @outcomes.size
     and @outcomes[turn] is :waiting
-    and now < @show.deadline(turn)
+    and now < @deadline(turn)
     and (not (is_complete(@answers[turn]) or is_list_turn(@show, @answers[turn], @entries, turn))
-      or now < @show.deadline(@overdue_count))
+      or every other in 0..@outcomes.size { @overdue.has(other) or now < @deadline(other) })
 }
 
 spec fn is_complete(answer: Answer) -> Bool {
@@ -583,13 +752,11 @@ fn Draft.refusal(self, turn: Size, answer: Answer) -> Refusal? {
 // if the answer is refused.
 pub fn Draft.accept(edit self, turn: Size, take answer: Answer, now: Moment) {
   require turn < @answers.size
-  claim if @show.deadline(turn) <= now or old @outcomes[turn] is not :waiting {
-    fails :turn_is_used
-  }
+  claim if @deadline(turn) <= now or old @outcomes[turn] is not :waiting { fails :turn_is_used }
 
   claim if succeeds { @answers == (old @answers).with_item_at(turn, old answer) }
   claim if fails { @answers == old @answers }
-  claim @entries == old @entries
+  claim @entries == old @entries and @extensions == old @extensions
 
   // Each reason for a refusal is true, and an answer is accepted just if none of them is.
   claim if fails reason { reason.is_true(self, turn, old answer) }
@@ -613,7 +780,7 @@ pub fn Draft.accept(edit self, turn: Size, take answer: Answer, now: Moment) {
   @catch_up(now)
   if @refusal(turn, answer) is some(reason) { fail reason }
   @answers[turn] = answer
-  advance(@show, @answers, @entries, edit @outcomes, @overdue_count)
+  advance(@show, @answers, @entries, edit @outcomes, @overdue)
 }
 
 pub table ListRefusal | words: Str {
@@ -673,7 +840,7 @@ fn Draft.list_refusal(self, painter: Size, change: Edit) -> ListRefusal? {
 // if the change is refused.
 pub fn Draft.change_list(edit self, painter: Size, change: Edit, now: Moment) {
   require painter < @show.painters.size
-  claim @answers == old @answers
+  claim @answers == old @answers and @extensions == old @extensions
   claim if succeeds {
     lists.is_revised(old @entries, @entries, painter, change.title(), change.work())
   }
@@ -695,7 +862,6 @@ pub fn Draft.change_list(edit self, painter: Size, change: Edit, now: Moment) {
   from_turn = first_open_turn(@answers, @outcomes)
 
   // No turn that's overdue, or that has used a list, will see the change.
-  prove @overdue_count <= from_turn
   prove every turn, outcome in @outcomes {
     if outcome is :used(_) and @answers[turn].is_blank() { turn < from_turn }
   }
@@ -704,7 +870,35 @@ pub fn Draft.change_list(edit self, painter: Size, change: Edit, now: Moment) {
   prove lists.are_sound(@show, @entries)
   prove sees_latest_lists(@answers, @entries, @outcomes)
   proof revising_keeps_turn_order(was, @entries)
-  advance(@show, @answers, @entries, edit @outcomes, @overdue_count)
+  advance(@show, @answers, @entries, edit @outcomes, @overdue)
+}
+
+pub type ExtensionRefusal = turn_is_used | too_early | holds_up(later: Size)
+
+// What each refusal tells the painter.
+pub spec fn ExtensionRefusal.is_true(self, draft: Draft, turn: Size, deadline: Moment) -> Bool {
+  turn < draft.outcomes.size and match self {
+    :turn_is_used => draft.outcomes[turn] is :used(_)
+    :too_early => deadline < draft.deadline(turn)
+    :holds_up(later) => would_hold_up(
+      draft.show, draft.answers, draft.outcomes, draft.extensions, turn, deadline, later,
+    )
+  }
+}
+
+// Gives a turn a later deadline. The deadlines are applied first, and stay applied even if it's
+// refused.
+pub fn Draft.extend(edit self, turn: Size, deadline: Deadline, now: Moment) {
+  require turn < @answers.size
+
+  @catch_up(now)
+  if @outcomes[turn] is not :waiting { fail ExtensionRefusal.turn_is_used }
+  if deadline < @deadline(turn) { fail ExtensionRefusal.too_early }
+  if first_held_up(@show, @answers, @outcomes, @extensions, turn, deadline) is some(later) {
+    fail ExtensionRefusal.holds_up(later)
+  }
+
+  if deadline > @deadline(turn) { @extensions[turn] = deadline }
 }
 
 // No two canvases overlap, or come closer than the gap.
@@ -767,12 +961,11 @@ pub proof fn only_list_turns_hang_works(draft: Draft, turn: Size, spot: Spot) {
 // on the answers and the lists alone.
 pub proof fn timing_never_matters(a: Draft, b: Draft) {
   require a.show == b.show and a.answers == b.answers and a.entries == b.entries
-  require a.overdue_count == b.overdue_count
+  require have_same_overdue_turns(a, b)
     or (not a.outcomes.has(:waiting) and not b.outcomes.has(:waiting))
   claim a.outcomes == b.outcomes
 
   same_start(
-    a.show, a.answers, a.entries, a.outcomes, b.outcomes, a.overdue_count, b.overdue_count,
-    a.outcomes.size,
+    a.show, a.answers, a.entries, a.outcomes, b.outcomes, a.overdue, b.overdue, a.outcomes.size,
   )
 }

@@ -257,3 +257,69 @@ test "with no turn left for the list, a work can only be withdrawn" {
   expect draft.change_list(bob, change, hour(1)) fails :no_turn_left
   draft.change_list(bob, :withdraw("Harbour"), hour(1))
 }
+
+test "an extended turn takes answers and works until its new deadline, and then the fallback" {
+  var draft = Draft.new(sample_show())
+  draft.extend(0, hour(1) + 10m, hour(0))
+  draft.extend(0, hour(1) + 30m, hour(1))
+  last_moment = hour(1) + 30m - 1us
+
+  var answered = copy draft, listed = copy draft
+  answered.accept(0, wishing([south(0, 300)]), last_moment)
+  listed.change_list(ann, :put(sample_work("Dunes", [south(0, 300)])), last_moment)
+  expect answered.at(0) == "south 0-100" and listed.title(0) == "Dunes"
+
+  expect draft.accept(0, wishing([south(0, 300)]), hour(1) + 30m) fails :turn_is_used
+  expect draft.at(0) == "north 0-50" and draft.next_deadline() == hour(2)
+}
+
+test "the deadline that a turn already has changes nothing, and an earlier one is refused" {
+  var draft = Draft.new(sample_show())
+  draft.extend(0, hour(1), hour(0))
+  expect draft.saved() == Draft.new(sample_show()).saved()
+
+  draft.extend(0, hour(2), hour(0))
+  expect draft.extend(0, each(hour(2) - 1us, hour(1), hour(-1)), hour(0)) fails :too_early
+  expect draft.deadline(0) == hour(2)
+}
+
+test "a turn that's used or overdue can't be extended, even if the clock goes back" {
+  var draft = Draft.new(sample_show())
+  draft.answer(5, Answer { is_final: true })
+  expect draft.extend(5, each(hour(6), hour(7)), hour(0)) fails :turn_is_used
+  for now in [hour(1), hour(0)] { expect draft.extend(0, hour(2), now) fails :turn_is_used }
+  expect draft.at(0) == "north 0-50" and draft.extensions.is_empty()
+}
+
+test "an extension can reach a waiting turn's deadline, but not hold that turn up" {
+  var draft = Draft.new(sample_show())
+  draft.answer(1, Answer { is_final: true })
+  expect draft.extend(0, hour(3) + 1us, hour(0)) fails :holds_up(2)
+
+  draft.extend(2, hour(4), hour(0))
+  draft.extend(0, hour(4), hour(0))
+  draft.catch_up(hour(4) - 1us)
+  expect draft.at(0) == "waiting" and draft.next_deadline() == hour(4)
+  draft.catch_up(hour(4))
+  expect draft.at(0) == "north 0-50" and draft.at(2) == "north 60-110" and draft.at(4) == "waiting"
+}
+
+test "an extension can pass a turn whose final wishes are clear of its own" {
+  var draft = draft_with_promise([north(0, 200)])
+  draft.answer(1, Answer { wishes: [south(0, 300), north(210, 400)], is_final: true })
+  draft.extend(0, hour(3), hour(0))
+  expect draft.next_deadline() == hour(2)
+
+  draft.catch_up(hour(2))
+  expect draft.at(0) == "waiting" and draft.at(1) == "south 0-50"
+  expect Draft.restore(draft.saved())?.saved() == draft.saved()
+}
+
+test "an extension can't pass a turn unless both have final wishes, the gap apart" {
+  (is_first_final, is_second_final, left) =
+    each((false, true, 210), (true, false, 210), (true, true, 209))
+  var draft = Draft.new(sample_show())
+  draft.answer(0, Answer { wishes: [north(0, 200)], is_final: is_first_final })
+  draft.answer(1, Answer { wishes: [south(0, 300), north(left, 400)], is_final: is_second_final })
+  expect draft.extend(0, hour(3), hour(0)) fails :holds_up(1)
+}

@@ -17,11 +17,16 @@ pub fn create(path: Path, take show: Show) -> Draft {
       and any LockedFile.save_new(_, bytes) returned _ { is_file_of(bytes, result) }
   }
 
-  // Nobody starts with an answer or a work that they didn't give, or with a turn that's closed.
+  // Nobody starts with an answer, a work or an extension that they didn't give, or with a turn
+  // that's closed.
   claim if succeeds {
-    result.overdue_count == 0 and result.entries.size == 0 and every answer in result.answers {
-      answer.wishes.size == 0 and not answer.is_final and answer.canvas is none
-    }
+    result.overdue.count == 0
+      and result.overdue.others.size == 0
+      and result.entries.size == 0
+      and result.extensions.size == 0
+      and every answer in result.answers {
+        answer.wishes.size == 0 and not answer.is_final and answer.canvas is none
+      }
   }
 
   file = LockedFile.of(io.Folder.open_or_create(path))
@@ -173,6 +178,7 @@ fn save(file: LockedFile, was: Draft, current: Draft) {
   if current.show == was.show
       and current.answers == was.answers
       and current.entries == was.entries
+      and current.extensions == was.extensions
       and current.outcomes == was.outcomes {
     // The last writer may have been killed between its rename and its sync.
     file.sync()
@@ -183,7 +189,8 @@ fn save(file: LockedFile, was: Draft, current: Draft) {
 
 // The two differ at most in how many deadlines they've seen pass.
 spec fn has_no_news(was: Draft, current: Draft) -> Bool {
-  Saved { ..current.saved(), overdue_count: was.overdue_count } == was.saved()
+  Saved { ..current.saved(), overdue_count: was.overdue.count, other_overdue: was.overdue.others }
+    == was.saved()
 }
 
 // The bytes are the draft in JSON.

@@ -99,7 +99,7 @@ pub fn status(draft: Draft, local: Zone) -> Text {
     rows.push([
       "{show.round_of(turn)}",
       show.painters[show.painter_of(turn)],
-      time_text(show.deadline(turn), local),
+      time_text(draft.deadline(turn), local),
       turn_state(draft, turn),
     ])
   }

@@ -124,7 +124,7 @@ pub spec fn Request.is_recorded(self, was: Draft, next: Draft, now: Moment) -> B
   next.answers.size == was.answers.size and any turn in 0..was.answers.size {
     @names(was.show, turn)
       and was.outcomes[turn] is :waiting
-      and now < was.show.deadline(turn)
+      and now < was.deadline(turn)
       and @change.means(was.answers[turn], next.answers[turn], was.show)
       and next.answers == was.answers.with_item_at(turn, next.answers[turn])
   }

@@ -121,17 +121,8 @@ pub proof fn nobody_goes_twice(show: Show, turn: Size) {
   claim show.turn_of(show.painter_of(turn), show.round_of(turn)) == turn
 }
 
+// The deadline that the turn starts with, before any extension.
 pub fn Show.deadline(self, turn: Size) -> Moment { @first_deadline + @turn_time * turn }
-
-// Returns how many turns have reached their deadline.
-pub fn Show.overdue_count(self, now: Moment) -> Size {
-  claim result <= @turn_count()
-  claim every turn in 0..@turn_count() { (turn < result) == (@deadline(turn) <= now) }
-
-  var count = 0
-  while count < @turn_count() and @deadline(count) <= now { count += 1 }
-  count
-}
 
 pub fn Show.whole_wall(self, wall: Size) -> Stretch {
   require wall < @walls.size

@@ -7,15 +7,6 @@ test "the order reverses each round" {
   expect show.turn_of(0, 2) == 5
 }
 
-test "a turn is overdue from the very moment of its deadline" {
-  show = sample_show()
-  expect show.overdue_count(hour(1) - 1us) == 0
-  expect show.overdue_count(hour(1)) == 1
-  expect show.overdue_count(hour(3) + 59m) == 3
-  expect show.overdue_count(hour(1_000_000)) == 6
-  expect Show { ..show, turn_time: 0s }.overdue_count(hour(1)) == 6
-}
-
 test "names are found in any case" {
   expect sample_show().find_painter("BOB") == 1
   expect sample_show().find_wall("South") == 1

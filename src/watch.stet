@@ -19,9 +19,7 @@ pub fn follow(path: Path) {
       }
     }
 
-    if not draft.outcomes.has(:waiting) { return }
-
-    next_deadline = draft.show.deadline(draft.overdue_count)
+    next_deadline = draft.next_deadline() else return
     _ = tasks.cancel_when(() => changes.next(), () => { _ = clock.sleep_until(next_deadline) })
   }
 }

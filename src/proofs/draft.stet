@@ -76,7 +76,7 @@ proof fn revising_keeps_turn_order(draft: Draft, entries: [Entry]) {
   }
 
   claim follows_turn_order(draft.show, draft.answers, entries, draft.outcomes)
-  claim gives_no_early_fallback(draft.answers, entries, draft.outcomes, draft.overdue_count)
+  claim gives_no_early_fallback(draft.answers, entries, draft.outcomes, draft.overdue)
 
   prove every turn, outcome in draft.outcomes {
     if outcome is :used(found) {
@@ -111,14 +111,12 @@ spec fn is_settled(
   answers: [Answer],
   entries: [Entry],
   outcomes: [Outcome],
-  overdue_count: Size,
+  overdue: Overdue,
 ) -> Bool {
-  overdue_count <= outcomes.size
-    and follows_turn_order(show, answers, entries, outcomes)
+  follows_turn_order(show, answers, entries, outcomes)
     and early_turns_are_safe(answers, outcomes, show.gap)
-    and gives_no_early_fallback(answers, entries, outcomes, overdue_count)
-    and has_gone_as_far_as_it_can(show, answers, entries, outcomes)
-    and every turn in 0..overdue_count { outcomes[turn] is not :waiting }
+    and gives_no_early_fallback(answers, entries, outcomes, overdue)
+    and has_gone_as_far_as_it_can(show, answers, entries, outcomes, overdue)
 }
 
 proof fn same_start(
@@ -127,14 +125,15 @@ proof fn same_start(
   entries: [Entry],
   a: [Outcome],
   b: [Outcome],
-  overdue_a: Size,
-  overdue_b: Size,
+  overdue_a: Overdue,
+  overdue_b: Overdue,
   count: Size,
 ) {
   require is_settled(show, answers, entries, a, overdue_a)
     and is_settled(show, answers, entries, b, overdue_b)
   require count <= a.size
-  require overdue_a == overdue_b or (not a.has(:waiting) and not b.has(:waiting))
+  require (every turn in 0..a.size { overdue_a.has(turn) == overdue_b.has(turn) })
+    or (not a.has(:waiting) and not b.has(:waiting))
   claim a[..count] == b[..count]
 
   if count > 0 {
