@@ -5,10 +5,11 @@ import cli
 import io
 import system
 import zone
+import ./deadlines { Deadline }
 import ./draft
 import ./folder
 import ./report
-import ./request { ListRequest, Refused, Request, Submission, Wish }
+import ./request { ExtensionRequest, ListRequest, Refused, Request, Submission, Wish }
 import ./show { Name, Rounds, Show, Wall }
 import ./space { Canvas, Cm }
 import ./watch
@@ -36,6 +37,8 @@ type Command =
   | wish(painter: Text, round: Int, stretches: Wishes, WishOptions)
   | canvas(painter: Text, round: Int, size: Canvas)  // give the canvas's size, as WIDTHxHEIGHT
   | pass(painter: Text, round: Int)                  // give up a turn
+  // give a turn a later deadline, such as 2027-06-05T09:00:00+02:00
+  | extend(painter: Text, round: Int, deadline: Deadline)
   // add a work to a painter's list, or replace it, with stretches as for wish
   | work(painter: Text, title: Title, size: Canvas, stretches: Wishes, WorkOptions)
   | withdraw(painter: Text, title: Text)  // take a work off a painter's list
@@ -90,6 +93,8 @@ spec fn Command.asks_for(self, request: Submission?) -> Bool {
       and asked == Request { painter, round, change: :canvas(size) }
     :pass(painter, round) => request is some(:answer(asked))
       and asked == Request { painter, round, change: :pass }
+    :extend(painter, round, deadline) => request is some(:extension(asked))
+      and asked == ExtensionRequest { painter, round, deadline }
     :work(painter, title, size, wishes, options) => request is some(:list(asked))
       and asked == ListRequest { painter, change: :put(title, size, wishes, options.or_nearest) }
     :withdraw(painter, title) => request is some(:list(asked))
@@ -147,6 +152,13 @@ fn list(path: Path, request: ListRequest) {
   io.write_stdout(report.works(current, request.owner(current.show)))
 }
 
+fn extend(path: Path, request: ExtensionRequest) {
+  // An unknown time zone is a bad command line, so it has to be found before anything is saved.
+  local = zone.local(system.time_zone())
+  current = folder.visit(path, :extension(request))
+  io.write_stdout(report.deadline_line(current, request.turn(current.show), local))
+}
+
 // Nothing is printed while the folder is locked, so a slow reader can't hold up other painters.
 fn run(path: Path, take command: Command) {
   match take command {
@@ -161,6 +173,7 @@ fn run(path: Path, take command: Command) {
     })
     :canvas(painter, round, size) => answer(path, Request { painter, round, change: :canvas(size) })
     :pass(painter, round) => answer(path, Request { painter, round, change: :pass })
+    :extend(painter, round, deadline) => extend(path, ExtensionRequest { painter, round, deadline })
     :work(painter, title, size, wishes, options) =>
       list(path, ListRequest { painter, change: :put(title, size, wishes, options.or_nearest) })
     :withdraw(painter, title) => list(path, ListRequest { painter, change: :withdraw(title) })

@@ -54,6 +54,10 @@ pub fn turn_line(draft: Draft, turn: Size) -> Text {
   "{turn_name(draft.show, turn)}: {turn_state(draft, turn)}\n"
 }
 
+pub fn deadline_line(draft: Draft, turn: Size, local: Zone) -> Text {
+  "{turn_name(draft.show, turn)}: deadline {time_text(draft.deadline(turn), local)}\n"
+}
+
 fn waiting_state(draft: Draft, turn: Size) -> Text {
   answer = draft.answers[turn]
   var state = "waiting for {draft.hold_up(turn).words}"

@@ -1,6 +1,7 @@
 // A painter's command, in the names that they typed.
+import ./deadlines { Deadline }
 import ./draft {
-  Answer, Draft, ListRefusal, Refusal, keeps_used_lists, keeps_used_turns,
+  Answer, Draft, ExtensionRefusal, ListRefusal, Refusal, keeps_used_lists, keeps_used_turns,
   new_final_wishes_have_room,
 }
 import ./lists { Edit }
@@ -59,7 +60,9 @@ pub type ListChange =
 // With no change, it only asks to see the list.
 pub data ListRequest { painter: Text, change: ListChange? }
 
-pub type Submission = answer(Request) | list(ListRequest)
+pub data ExtensionRequest { painter: Text, round: Int, deadline: Deadline }
+
+pub type Submission = answer(Request) | list(ListRequest) | extension(ExtensionRequest)
 
 pub type Refused =
   | no_painter(name: Text)
@@ -67,13 +70,15 @@ pub type Refused =
   | no_wall(name: Text)
   | in_turn(refusal: Refusal, turn_name: Text, explanation: Text)
   | in_list(refusal: ListRefusal, work_name: Text)
+  | in_extension(refusal: ExtensionRefusal, turn_name: Text, explanation: Text)
 
 pub fn Refused.reason(self) -> Text {
   match self {
     :no_painter(name) => "there's no painter called {name}"
     :no_round(round, last) => "there's no round {round}; the last is {last}"
     :no_wall(name) => "there's no wall called {name}"
-    :in_turn(_, turn_name, explanation) => "{turn_name}: {explanation}"
+    :in_turn(_, turn_name, explanation) | :in_extension(_, turn_name, explanation) =>
+      "{turn_name}: {explanation}"
     :in_list(refusal, work_name) => "{work_name}: {refusal.words}"
   }
 }
@@ -90,10 +95,14 @@ fn explain(refusal: Refusal, draft: Draft, turn: Size) -> Text {
 }
 
 // The turn belongs to the painter and the round that were typed.
-pub spec fn Request.names(self, show: Show, turn: Size) -> Bool {
+spec fn is_named(show: Show, turn: Size, painter: Str, round: Int) -> Bool {
   turn < show.painters.size * show.rounds
-    and is_same_name(show.painters[show.painter_of(turn)], @painter)
-    and show.round_of(turn) == @round
+    and is_same_name(show.painters[show.painter_of(turn)], painter)
+    and show.round_of(turn) == round
+}
+
+pub spec fn Request.names(self, show: Show, turn: Size) -> Bool {
+  is_named(show, turn, @painter, @round)
 }
 
 spec fn Wish.means(self, stretch: Stretch, show: Show) -> Bool {
@@ -151,7 +160,7 @@ pub spec fn Refused.is_true(self, request: Request, draft: Draft) -> Bool {
           and refusal.is_true(draft, turn, answer)
       }
     }
-    :in_list(_, _) => false
+    :in_list(_, _) | :in_extension(_, _, _) => false
   }
 }
 
@@ -171,16 +180,18 @@ pub proof fn names_one_turn(request: Request, show: Show, a: Size, b: Size) {
   claim a == b
 }
 
-pub fn Request.turn(self, show: Show) -> Size {
-  claim if succeeds { @names(show, result) }
+fn find_turn(show: Show, name: Str, round: Int) -> Size {
+  claim if succeeds { is_named(show, result, name, round) }
   claim if fails {
-    every turn: Size { not @names(show, turn) }
+    every turn: Size { not is_named(show, turn, name, round) }
   }
 
-  painter = show.find_painter(@painter) else fail Refused.no_painter(@painter)
-  if not 1 <= @round <= show.rounds { fail Refused.no_round(@round, show.rounds) }
-  show.turn_of(painter, @round)
+  painter = show.find_painter(name) else fail Refused.no_painter(name)
+  if not 1 <= round <= show.rounds { fail Refused.no_round(round, show.rounds) }
+  show.turn_of(painter, round)
 }
+
+pub fn Request.turn(self, show: Show) -> Size { find_turn(show, @painter, @round) }
 
 fn Wish.stretch(self, show: Show) -> Stretch {
   claim if succeeds { @means(result, show) }
@@ -317,7 +328,7 @@ pub spec fn Refused.is_true_of_list(self, request: ListRequest, draft: Draft) ->
         typed.means(change, show) and refusal.is_true(draft, painter, change)
       }
     }
-    :no_round(_, _) | :in_turn(_, _, _) => false
+    :no_round(_, _) | :in_turn(_, _, _) | :in_extension(_, _, _) => false
   }
 }
 
@@ -357,9 +368,29 @@ pub fn ListRequest.submit(self, edit draft: Draft, now: Moment) {
   prove is_made(change, painter, old draft, draft)
 }
 
+pub fn ExtensionRequest.turn(self, show: Show) -> Size { find_turn(show, @painter, @round) }
+
+fn explain_extension(refusal: ExtensionRefusal, draft: Draft, turn: Size) -> Text {
+  match refusal {
+    :turn_is_used => explain(:turn_is_used, draft, turn)
+    :too_early => "that's earlier than the deadline that the turn has now"
+    :holds_up(later) => "{report.turn_name(draft.show, later)} might have to wait past its own"
+      + " deadline; give an earlier one, or extend the later turns first"
+  }
+}
+
+pub fn ExtensionRequest.submit(self, edit draft: Draft, now: Moment) {
+  turn = @turn(draft.show)
+  draft.extend(turn, @deadline, now) catch refusal {
+    turn_name = report.turn_name(draft.show, turn)
+    fail Refused.in_extension(refusal, turn_name, explain_extension(refusal, draft, turn))
+  }
+}
+
 pub fn Submission.submit(self, edit draft: Draft, now: Moment) {
   match self {
     :answer(request) => request.submit(edit draft, now)
     :list(request) => request.submit(edit draft, now)
+    :extension(request) => request.submit(edit draft, now)
   }
 }
