@@ -646,6 +646,33 @@ test "an extension that's refused, or gives the same deadline, changes nothing" 
   })
 }
 
+const ann_extension = "show extend Ann 1 2030-05-01T13:30:00Z"
+
+test "a refused extension still advances the turns" with scenarios {
+  with_show(() => {
+    wait(1h)
+    expect run_command("show extend Bob 1 2030-05-01T13:30:00Z").exit_code == 1
+    set_clock(noon)  // From here, only a fallback that was saved can show.
+    expect run_command("show status").stdout.contains("hangs at north:0-50")
+  })
+}
+
+test "an extension that breaks the rules can't be made by editing the file" with scenarios {
+  (from, to) = each(
+    ("T13:30", "T12:30"),
+    ("T13:30", "T14:30"),
+    ("[[0,", "[[4,"),
+    ("]]}", `]],"other_overdue":[1]}`),
+  )
+  with_show(() => {
+    expect run_command(ann_extension).exit_code == 0
+    saved = read_file("show/turns.json") else panic("init saved it")
+    write_file("show/turns.json", saved.replace(from, to))
+    expect run_command("show status")
+      == complaint(3, "the show in show is damaged: its turns don't follow from its answers")
+  })
+}
+
 table Concurrent | arguments: Str {
   ann_north      | "show wish Ann 1 north --canvas 100x80"
   ann_final      | "show wish Ann 1 south --final"
@@ -757,6 +784,54 @@ test "of two answers and the fallback, exactly one gets the turn, and all are to
   })
 }
 
+table OnDeadline | arguments: Str {
+  ann_sooner     | "show extend Ann 1 2030-05-01T13:30:00Z"
+  ann_later      | "show extend Ann 1 2030-05-01T14:30:00Z"
+  bob_later      | "show extend Bob 1 2030-05-01T15:00:00Z"
+  ann_pass       | "show pass Ann 1"
+}
+
+test "two extensions at once act as if one ran after the other" with scenarios {
+  first = each(OnDeadline.all)
+  second = each(OnDeadline.all)
+  with_show(() => check_concurrent(first.arguments, second.arguments, reads: ["show status"]))
+}
+
+test "whatever fails, an extension and the turns that are due are saved together" with scenarios {
+  delay = each(0s, 1h)
+  with_show(() => {
+    wait(delay)
+    check_all_or_nothing(OnDeadline.bob_later.arguments)
+  })
+}
+
+test "an extension that races with the deadline holds off the fallback, unless it's refused"
+    with scenarios {
+  with_show(() => {
+    set_clock(noon + 1h - 2s)
+    commands: List<Text> = [ann_extension, "show status"]
+    results = simulate(only: [], () => {
+      sim.set_max_delay(2s)
+      tasks.map_index(commands.size, index => {
+        _ = tasks.sleep(1s * Sim.below(4))
+        run_command(commands[index])
+      })
+    })
+
+    power_loss()
+    wait(29m)
+    status = run_command("show status").stdout
+    if results[0].exit_code == 0 {
+      expect status.contains("13:30:00 UTC  waiting") and not results[1].stdout.contains("hangs")
+    } else {
+      fallback = "hangs at north:0-50 (first free space, standard canvas)"
+      expect results[0]
+        == complaint(1, "refused: Ann, round 1: the turn is already used: {fallback}")
+      expect status.contains("13:00:00 UTC  {fallback}")
+    }
+  })
+}
+
 test "what status has shown survives a power cut, even if its writer was killed" with scenarios {
   with_show(() => {
     _ = simulate(only: [:crash], () => run_command(Concurrent.ann_north.arguments))
@@ -854,5 +929,32 @@ test "watch reports answers as they come, and applies each deadline itself" with
       Bob, round 2: hangs at north:60-110 (first free space, standard canvas)
 
       """
+  })
+}
+
+test "a running watch goes by a new deadline, and by one that now comes before it" with scenarios {
+  with_show(() => {
+    watcher = start_command("show watch")
+    wait(1m)
+    for command in [
+      "wish Ann 1 north --final",
+      "wish Bob 1 south --final",
+      "extend Ann 1 2030-05-01T14:30:00Z",
+    ] {
+      expect run_command("show {command}").exit_code == 0
+    }
+
+    wait(118m)
+    expect watcher.stdout() == ""
+
+    wait(2m)
+    bob = "Bob, round 1: hangs at south:0-50 (wish 1, standard canvas)\n"
+    expect watcher.stdout() == bob
+    wait(28m)
+    expect watcher.stdout() == bob
+
+    wait(2m)
+    expect watcher.stdout() == bob + "Ann, round 1: hangs at north:0-50 (wish 1, standard canvas)\n"
+    expect watcher.wait_for_exit(2h) == 0
   })
 }

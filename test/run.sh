@@ -26,6 +26,13 @@ expect_exit 0 show init --wall north:400x250 --wall south:300x200 --painter Ann 
 export TZ=JST-9
 expect_exit 0 show status
 expect_text out '2999-05-02 01:00:00 JST'
+expect_exit 0 show extend Ann 1 2999-05-02T00:00:00Z
+expect_text out 'Ann, round 1: deadline 2999-05-02 09:00:00 JST'
+
+# An unknown time zone is found before the extension is saved.
+(export TZ=No/Where; expect_exit 2 show extend Ann 1 2999-05-02T01:00:00Z)
+expect_exit 0 show status
+expect_text out '2999-05-02 09:00:00 JST'
 
 expect_exit 3 . status
 expect_text err 'has no show'
