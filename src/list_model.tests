@@ -1,6 +1,7 @@
-// Plays random changes to the lists among answers and waits, beside a model that tries each
-// centimetre and keeps plain lists. Each used turn is then played again in strict turn order, from
-// a copy of the list that it had.
+// Plays random changes to the lists among answers, extensions and waits, beside a model that tries
+// each centimetre and keeps plain lists. Each used turn is then played again in strict turn order,
+// from a copy of the list that it had.
+import ./deadlines { Deadline }
 import ./draft { Answer, Draft }
 import ./lists { Edit }
 import ./model {
@@ -18,6 +19,8 @@ const titles: List<Title> = ["x", "X", "y", "z"]
 type Painter = Int where 0 <= it <= 2
 type TitleNumber = Int where 0 <= it <= 3
 
+type Delay = Int where -1 <= it <= 2
+
 data Listing {
   painter: Painter,
   title: TitleNumber,
@@ -32,6 +35,7 @@ type Step =
   | withdraw(painter: Painter, title: TitleNumber)
   | measure(turn: Turn, width: Length)
   | pass(turn: Turn)
+  | extend(turn: Turn, hours: Delay)
   | wait
 
 fn Listing.work(self) -> Work {
@@ -57,6 +61,7 @@ type Model {
   answers: List<Answer> = List.filled(turn_count, Answer {}),
   lists: List<List<Work>> = [[], [], []],
   used: List<Used?> = List.filled(turn_count, none),
+  deadlines: List<Int> = [1, 2, 3, 4, 5, 6],  // in hours
 }
 
 fn Model.are_close(self, a: Stretch, b: Stretch) -> Bool {
@@ -146,7 +151,7 @@ fn Model.choice(self, turn: Size, list: [Work], is_overdue: Bool) -> Used? {
 fn Model.advance(edit self, hours: Int) {
   for turn in 0..turn_count {
     if @used[turn] is not none { continue }
-    used = @choice(turn, @lists[painters[turn]], turn < hours) else continue
+    used = @choice(turn, @lists[painters[turn]], @deadlines[turn] <= hours) else continue
     must_wait = used.place is some(place) and any earlier, answer in @answers[..turn] {
       @used[earlier] is none
         and (not answer.is_final or answer.wishes.any(wish => @are_close(place, wish)))
@@ -154,6 +159,25 @@ fn Model.advance(edit self, hours: Int) {
 
     if not must_wait { @used[turn] = used }
   }
+
+  for turn, deadline in @deadlines { expect @used[turn] is not none or hours < deadline }
+}
+
+// Returns false if the extension is refused.
+fn Model.extend(edit self, turn: Size, deadline: Int, hours: Int) -> Bool {
+  if @used[turn] is not none or @deadlines[turn] <= hours { return false }
+  if deadline < @deadlines[turn] { return false }
+
+  for later in turn + 1..turn_count {
+    (mine, theirs) = (@answers[turn], @answers[later])
+    may_meet = not mine.is_final
+      or not theirs.is_final
+      or mine.wishes.any(a => theirs.wishes.any(b => @are_close(a, b)))
+    if @used[later] is none and @deadlines[later] < deadline and may_meet { return false }
+  }
+
+  @deadlines[turn] = deadline
+  true
 }
 
 // Returns false if the change is refused.
@@ -206,6 +230,7 @@ fn expect_alike(draft: Draft, model: Model) {
   expect Draft.restore(draft.saved())?.saved() == draft.saved()
   for turn, outcome in draft.outcomes {
     expect (outcome is :waiting) == (model.used[turn] is none)
+    expect draft.deadline(turn) == hour(model.deadlines[turn])
     expect outcome.place() == model.used[turn]?.place
     if model.state(turn) is some(state) { expect report.turn_state(draft, turn) == state }
   }
@@ -225,6 +250,17 @@ fn change_both(edit draft: Draft, edit model: Model, painter: Size, change: Edit
   expect is_accepted
 }
 
+fn extend_both(edit draft: Draft, edit model: Model, turn: Size, delay: Delay, hours: Int) {
+  deadline = model.deadlines[turn] + delay
+  is_accepted = model.extend(turn, deadline, hours)
+  draft.extend(turn, Deadline(hour(deadline)), hour(hours)) catch _ {
+    expect not is_accepted
+    return
+  }
+
+  expect is_accepted
+}
+
 // Which answers are refused is left to model.tests.
 fn answer_both(edit draft: Draft, edit model: Model, turn: Size, answer: Answer, hours: Int) {
   draft.accept(turn, answer, hour(hours)) catch _ { return }
@@ -235,6 +271,7 @@ fn answer_both(edit draft: Draft, edit model: Model, turn: Size, answer: Answer,
 test "turns take the works that the model does" (
   gap: Gap,
   promises: [Wish?; 2],
+  delays: [(Turn, Delay); 3],
   listings: [Listing; 6],
   steps: List<Step>,
 ) {
@@ -250,9 +287,12 @@ test "turns take the works that the model does" (
     )
   }
 
-  for step in listings.map(listing => Step.work(listing))
-      + steps
-      + List.filled(turn_count, Step.wait) {
+  // Each turn may also start with more time, and the last waits outlast every extension.
+  all_steps = delays.map(((turn, delay)) => Step.extend(turn, delay))
+    + listings.map(listing => Step.work(listing))
+    + steps
+  extension_count = all_steps.count(step => step is :extend(_, _))
+  for step in all_steps + List.filled(turn_count + 2 * extension_count, Step.wait) {
     match step {
       :work(listing) =>
         change_both(edit draft, edit model, listing.painter, :put(listing.work()), hours)
@@ -263,6 +303,7 @@ test "turns take the works that the model does" (
         answer_both(edit draft, edit model, turn, answer, hours)
       }
       :pass(turn) => answer_both(edit draft, edit model, turn, Answer { is_final: true }, hours)
+      :extend(turn, delay) => extend_both(edit draft, edit model, turn, delay, hours)
       :wait => {
         hours += 1
         draft.catch_up(hour(hours))
