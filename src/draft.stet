@@ -56,8 +56,13 @@ pub type Draft {
     keeps_used_turns(old self, self) and keeps_final_wishes(old self, self)
   }
   claim every method { keeps_used_lists(old self, self) }
+  claim every method { shortens_no_deadline(old self, self) }
 
 pub fn Draft.deadline(self, turn: Size) -> Moment { deadlines.deadline(@show, @extensions, turn) }
+
+pub spec fn shortens_no_deadline(was: Draft, now: Draft) -> Bool {
+  every turn in 0..was.answers.size { was.deadline(turn) <= now.deadline(turn) }
+}
 
 spec fn is_on_wall(stretch: Stretch, show: Show) -> Bool {
   stretch.wall < show.walls.size
@@ -171,9 +176,11 @@ spec fn can_keep_deadlines(
   outcomes: [Outcome],
   extensions: Extensions,
 ) -> Bool {
-  answers.size == outcomes.size and every turn, deadline in extensions {
-    turn < outcomes.size and show.deadline(turn) < deadline and every later in 0..outcomes.size {
-      not would_hold_up(show, answers, outcomes, extensions, turn, deadline, later)
+  answers.size == outcomes.size and every turn: Size {
+    if extensions.get(turn) is some(deadline) {
+      turn < outcomes.size and show.deadline(turn) < deadline and every later in 0..outcomes.size {
+        not would_hold_up(show, answers, outcomes, extensions, turn, deadline, later)
+      }
     }
   }
 }
@@ -388,6 +395,14 @@ pub fn Draft.restore(saved: Saved) -> Draft? {
     )
   }
 
+  prove every draft: Draft {
+    if draft.saved() == saved { overdue_turns_are_over(answers, outcomes, overdue) }
+  }
+
+  prove every draft: Draft {
+    if draft.saved() == saved { can_keep_deadlines(show, answers, outcomes, extensions) }
+  }
+
   if derived != outcomes or not has_no_stale_list(answers, entries, outcomes) { return none }
   if not has_no_open_overdue_turn(answers, outcomes, overdue) { return none }
   if not has_no_bad_extension(show, answers, outcomes, extensions) { return none }
@@ -592,6 +607,11 @@ fn advance(
   }
 }
 
+// Each turn whose deadline has come is known to be overdue.
+pub spec fn Draft.is_caught_up(self, now: Moment) -> Bool {
+  every turn in 0..@answers.size { @overdue.has(turn) or now < @deadline(turn) }
+}
+
 // A turn becomes overdue when its deadline comes, and in no other way.
 pub spec fn counts_overdue_turns(was: Draft, next: Draft, now: Moment) -> Bool {
   every turn in 0..next.answers.size {
@@ -605,7 +625,9 @@ spec fn have_same_overdue_turns(a: Draft, b: Draft) -> Bool {
 
 // Gives the fallback to each turn whose deadline has come. A clock that goes back reopens nothing.
 pub fn Draft.catch_up(edit self, now: Moment) {
-  claim @answers == old @answers and @entries == old @entries and @extensions == old @extensions
+  claim @answers == old @answers
+    and @entries == old @entries
+    and identical(@extensions, old @extensions)
   claim counts_overdue_turns(old self, self, now)
   claim if have_same_overdue_turns(old self, self) { @outcomes == old @outcomes } by {
     timing_never_matters(old self, self)
@@ -615,8 +637,12 @@ pub fn Draft.catch_up(edit self, now: Moment) {
     if (old self).is_open(turn, now) { @is_open(turn, now) }
   }
 
+  spec was = self
   @overdue = @overdue.at(now, @show, @extensions)
   advance(@show, @answers, @entries, edit @outcomes, @overdue)
+  proof overdue_turns_get_used(was, @outcomes, @overdue, now, @outcomes.size)
+  prove overdue_turns_are_over(@answers, @outcomes, @overdue)
+  prove can_keep_deadlines(@show, @answers, @outcomes, @extensions)
 }
 
 // Returns the soonest deadline of a waiting turn, or none once the plan is final.
@@ -719,7 +745,7 @@ pub spec fn Draft.is_open(self, turn: Size, now: Moment) -> Bool {
     and @outcomes[turn] is :waiting
     and now < @deadline(turn)
     and (not (is_complete(@answers[turn]) or is_list_turn(@show, @answers[turn], @entries, turn))
-      or every other in 0..@outcomes.size { @overdue.has(other) or now < @deadline(other) })
+      or @is_caught_up(now))
 }
 
 spec fn is_complete(answer: Answer) -> Bool {
@@ -756,7 +782,7 @@ pub fn Draft.accept(edit self, turn: Size, take answer: Answer, now: Moment) {
 
   claim if succeeds { @answers == (old @answers).with_item_at(turn, old answer) }
   claim if fails { @answers == old @answers }
-  claim @entries == old @entries and @extensions == old @extensions
+  claim @entries == old @entries and identical(@extensions, old @extensions)
 
   // Each reason for a refusal is true, and an answer is accepted just if none of them is.
   claim if fails reason { reason.is_true(self, turn, old answer) }
@@ -840,7 +866,7 @@ fn Draft.list_refusal(self, painter: Size, change: Edit) -> ListRefusal? {
 // if the change is refused.
 pub fn Draft.change_list(edit self, painter: Size, change: Edit, now: Moment) {
   require painter < @show.painters.size
-  claim @answers == old @answers and @extensions == old @extensions
+  claim @answers == old @answers and identical(@extensions, old @extensions)
   claim if succeeds {
     lists.is_revised(old @entries, @entries, painter, change.title(), change.work())
   }
@@ -886,10 +912,38 @@ pub spec fn ExtensionRefusal.is_true(self, draft: Draft, turn: Size, deadline: M
   }
 }
 
+// The turn had time left, and is still waiting. It now has this deadline, which is no earlier than
+// its last. No other turn's has moved.
+pub spec fn is_extended(
+  was: Draft,
+  next: Draft,
+  turn: Size,
+  deadline: Moment,
+  now: Moment,
+) -> Bool {
+  turn < next.outcomes.size
+    and next.outcomes[turn] is :waiting
+    and now < was.deadline(turn) <= deadline
+    and every other in 0..next.outcomes.size {
+      next.deadline(other) == if other == turn { deadline } else { was.deadline(other) }
+    }
+}
+
 // Gives a turn a later deadline. The deadlines are applied first, and stay applied even if it's
 // refused.
 pub fn Draft.extend(edit self, turn: Size, deadline: Deadline, now: Moment) {
   require turn < @answers.size
+  claim @answers == old @answers and @entries == old @entries
+  claim if succeeds { is_extended(old self, self, turn, deadline, now) }
+  claim if fails or deadline == (old self).deadline(turn) {
+    identical(@extensions, old @extensions)
+  }
+
+  claim if fails reason { reason.is_true(self, turn, deadline) }
+
+  // The deadline that a turn already has is never refused while the turn waits.
+  claim if deadline == (old self).deadline(turn) and @outcomes[turn] is :waiting { succeeds }
+  claim counts_overdue_turns(old self, self, now)
 
   @catch_up(now)
   if @outcomes[turn] is not :waiting { fail ExtensionRefusal.turn_is_used }
@@ -899,6 +953,22 @@ pub fn Draft.extend(edit self, turn: Size, deadline: Deadline, now: Moment) {
   }
 
   if deadline > @deadline(turn) { @extensions[turn] = deadline }
+}
+
+// A waiting turn gets no fallback before its deadline, whether that was extended or not.
+pub proof fn fallback_waits_for_deadline(was: Draft, next: Draft, now: Moment, turn: Size) {
+  require next.show == was.show and counts_overdue_turns(was, next, now)
+  require turn < was.outcomes.size and was.outcomes[turn] is :waiting and now < next.deadline(turn)
+  claim if next.outcomes[turn] is :used(found) {
+    is_own_choice(found, next.answers[turn], next.entries, turn)
+  }
+}
+
+// No extension leaves a turn waiting past its own deadline.
+pub proof fn nobody_waits_past_deadline(was: Draft, next: Draft, now: Moment, turn: Size) {
+  require counts_overdue_turns(was, next, now)
+  require turn < next.outcomes.size and next.deadline(turn) <= now
+  claim next.outcomes[turn] is :used(_)
 }
 
 // No two canvases overlap, or come closer than the gap.

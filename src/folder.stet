@@ -75,6 +75,15 @@ pub fn visit(path: Path, request: Submission? = none) -> Draft {
 
   claim before save(_, was, next) { draft.keeps_used_lists(was, next) }
 
+  // And for the deadlines, none of which ever comes sooner.
+  claim before save(_, was, next) {
+    last Clock.now returned now
+      and (next.extensions == was.extensions
+        or (request is some(:extension(asked)) and asked.is_recorded(was, next, now)))
+  }
+
+  claim before save(_, was, next) { draft.shortens_no_deadline(was, next) }
+
   claim if succeeds { save(current: result) returned _ }
   claim if succeeds and request is some(:answer(asked)) {
     any turn: Size { asked.names(result.show, turn) }
@@ -88,13 +97,19 @@ pub fn visit(path: Path, request: Submission? = none) -> Draft {
     last load returned was and asked.is_recorded(was, result)
   }
 
+  claim if succeeds and request is some(:extension(asked)) {
+    last load returned was and last Clock.now returned now and asked.is_recorded(was, result, now)
+  }
+
   // With only one save, a refused answer can't have been saved by another.
   claim save.calls.size <= 1
 
   // A refusal is true of the saved turns, and a valid request is never refused.
   claim if fails Refused(_) {
     request is not none and any save(_, was, next) returned _ {
-      next.answers == was.answers and next.entries == was.entries
+      next.answers == was.answers
+        and next.entries == was.entries
+        and next.extensions == was.extensions
     }
   }
 
@@ -104,6 +119,10 @@ pub fn visit(path: Path, request: Submission? = none) -> Draft {
 
   claim if fails Refused(refused) and request is some(:list(asked)) {
     any save(_, _, next) returned _ { refused.is_true_of_list(asked, next) }
+  }
+
+  claim if fails Refused(refused) and request is some(:extension(asked)) {
+    any save(_, _, next) returned _ { refused.is_true_of_extension(asked, next) }
   }
 
   claim if fails Refused(_) and request is some(:answer(asked)) {

@@ -153,6 +153,13 @@ fn list(path: Path, request: ListRequest) {
 }
 
 fn extend(path: Path, request: ExtensionRequest) {
+  claim if succeeds { folder.visit returned _ }
+  claim (fails Refused(_)) == (folder.visit failed Refused(_))
+  claim never fails folder.Problem(:show_exists)
+  claim before report.deadline_line(shown, turn, _) {
+    folder.visit returned shown and request.names(shown.show, turn)
+  }
+
   // An unknown time zone is a bad command line, so it has to be found before anything is saved.
   local = zone.local(system.time_zone())
   current = folder.visit(path, :extension(request))
@@ -189,9 +196,9 @@ fn complain(exit_code: u8, message: Str) -> u8 {
 }
 
 fn main() -> u8 {
-  // An answer or a change to a list only ends with 0 if it was saved, and with 1 if it was refused.
+  // A painter's command only ends with 0 if it was saved, and with 1 if it was refused.
   claim after cli.read<Options>(_, _, _, _, _) returned options {
-    if options.command is :wish(_, _, _, _) | :canvas(_, _, _) | :pass(_, _)
+    if options.command is :wish(_, _, _, _) | :canvas(_, _, _) | :pass(_, _) | :extend(_, _, _)
         or options.command is :work(_, _, _, _, _) | :withdraw(_, _) | :works(_) {
       (result != 0 or folder.visit returned _)
         and (result == exit_refused) == (folder.visit failed Refused(_))

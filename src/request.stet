@@ -1,8 +1,8 @@
 // A painter's command, in the names that they typed.
 import ./deadlines { Deadline }
 import ./draft {
-  Answer, Draft, ExtensionRefusal, ListRefusal, Refusal, keeps_used_lists, keeps_used_turns,
-  new_final_wishes_have_room,
+  Answer, Draft, ExtensionRefusal, ListRefusal, Refusal, counts_overdue_turns, is_extended,
+  keeps_used_lists, keeps_used_turns, new_final_wishes_have_room,
 }
 import ./lists { Edit }
 import ./report
@@ -239,7 +239,7 @@ fn Change.applied_to(self, was: Answer, show: Show) -> Answer {
 pub fn Request.submit(self, edit draft: Draft, now: Moment) {
   claim if succeeds { @is_recorded(old draft, draft, now) }
   claim if fails { draft.answers == old draft.answers }
-  claim draft.entries == old draft.entries
+  claim draft.entries == old draft.entries and identical(draft.extensions, old draft.extensions)
   claim if fails refused { refused.is_true(self, draft) }
   claim if @is_valid(old draft, now) { succeeds }
   claim new_final_wishes_have_room(old draft, draft)
@@ -352,7 +352,7 @@ fn ListChange.as_edit(self, show: Show) -> Edit {
 }
 
 pub fn ListRequest.submit(self, edit draft: Draft, now: Moment) {
-  claim draft.answers == old draft.answers
+  claim draft.answers == old draft.answers and identical(draft.extensions, old draft.extensions)
   claim if succeeds { @is_recorded(old draft, draft) }
   claim if fails { draft.entries == old draft.entries }
   claim if fails refused { refused.is_true_of_list(self, draft) }
@@ -368,6 +368,34 @@ pub fn ListRequest.submit(self, edit draft: Draft, now: Moment) {
   prove is_made(change, painter, old draft, draft)
 }
 
+pub spec fn ExtensionRequest.names(self, show: Show, turn: Size) -> Bool {
+  is_named(show, turn, @painter, @round)
+}
+
+// The named turn now has the deadline that was typed. No other deadline changed.
+pub spec fn ExtensionRequest.is_recorded(self, was: Draft, next: Draft, now: Moment) -> Bool {
+  any turn in 0..was.answers.size {
+    @names(was.show, turn) and is_extended(was, next, turn, @deadline, now)
+  }
+}
+
+// What each refusal tells the painter.
+pub spec fn Refused.is_true_of_extension(self, request: ExtensionRequest, draft: Draft) -> Bool {
+  opaque
+
+  show = draft.show
+  match self {
+    :no_painter(name) => name == request.painter
+      and every painter in show.painters { not is_same_name(painter, name) }
+    :no_round(round, last) =>
+      round == request.round and last == show.rounds and (round < 1 or round > last)
+    :in_extension(refusal, _, _) => any turn in 0..draft.answers.size {
+      request.names(show, turn) and refusal.is_true(draft, turn, request.deadline)
+    }
+    :no_wall(_) | :in_turn(_, _, _) | :in_list(_, _) => false
+  }
+}
+
 pub fn ExtensionRequest.turn(self, show: Show) -> Size { find_turn(show, @painter, @round) }
 
 fn explain_extension(refusal: ExtensionRefusal, draft: Draft, turn: Size) -> Text {
@@ -380,6 +408,11 @@ fn explain_extension(refusal: ExtensionRefusal, draft: Draft, turn: Size) -> Tex
 }
 
 pub fn ExtensionRequest.submit(self, edit draft: Draft, now: Moment) {
+  claim draft.answers == old draft.answers and draft.entries == old draft.entries
+  claim if succeeds { @is_recorded(old draft, draft, now) }
+  claim if fails { identical(draft.extensions, old draft.extensions) }
+  claim if fails refused { refused.is_true_of_extension(self, draft) }
+
   turn = @turn(draft.show)
   draft.extend(turn, @deadline, now) catch refusal {
     turn_name = report.turn_name(draft.show, turn)
@@ -388,6 +421,9 @@ pub fn ExtensionRequest.submit(self, edit draft: Draft, now: Moment) {
 }
 
 pub fn Submission.submit(self, edit draft: Draft, now: Moment) {
+  claim keeps_used_turns(old draft, draft)
+  claim if (old draft).is_caught_up(now) { counts_overdue_turns(old draft, draft, now) }
+
   match self {
     :answer(request) => request.submit(edit draft, now)
     :list(request) => request.submit(edit draft, now)

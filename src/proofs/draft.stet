@@ -105,6 +105,36 @@ proof fn revising_keeps_turn_order(draft: Draft, entries: [Entry]) {
   }
 }
 
+// Each earlier turn that an overdue one could wait for is overdue too, and so is used before it.
+proof fn overdue_turns_get_used(
+  was: Draft,
+  outcomes: [Outcome],
+  overdue: Overdue,
+  now: Moment,
+  count: Size,
+) {
+  require count <= outcomes.size == was.outcomes.size
+  require every turn, outcome in was.outcomes {
+    (outcome is :waiting or outcomes[turn] == outcome)
+      and overdue.has(turn) == (was.overdue.has(turn) or was.deadline(turn) <= now)
+      and not is_left_overdue(was.show, was.answers, outcomes, overdue, turn)
+  }
+
+  claim every turn in 0..count {
+    if overdue.has(turn) { outcomes[turn] is not :waiting }
+  }
+
+  if count > 0 {
+    turn = count - 1
+    overdue_turns_get_used(was, outcomes, overdue, now, turn)
+    prove every earlier in 0..turn {
+      if overdue.has(turn) and outcomes[turn] is :waiting and outcomes[earlier] is :waiting {
+        never_waits_for(was.answers[turn], was.answers[earlier], was.show.gap)
+      }
+    }
+  }
+}
+
 // The outcomes are just those that `advance` leaves.
 spec fn is_settled(
   show: Show,
