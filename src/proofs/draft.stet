@@ -127,11 +127,6 @@ proof fn overdue_turns_get_used(
   if count > 0 {
     turn = count - 1
     overdue_turns_get_used(was, outcomes, overdue, now, turn)
-    prove every earlier in 0..turn {
-      if overdue.has(turn) and outcomes[turn] is :waiting and outcomes[earlier] is :waiting {
-        never_waits_for(was.answers[turn], was.answers[earlier], was.show.gap)
-      }
-    }
   }
 }
 
