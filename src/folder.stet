@@ -29,6 +29,10 @@ pub fn create(path: Path, take show: Show) -> Draft {
       }
   }
 
+  claim if succeeds {
+    every turn in 0..result.answers.size { result.deadline(turn) == result.show.deadline(turn) }
+  }
+
   file = LockedFile.of(io.Folder.open_or_create(path))
   fresh = Draft.new(show)
   file.save_new(encode(fresh)) catch io.Error { reason: :exists, .. } { fail Problem.show_exists }
@@ -95,6 +99,10 @@ pub fn visit(path: Path, request: Submission? = none) -> Draft {
 
   claim if succeeds and request is some(:list(asked)) {
     last load returned was and asked.is_recorded(was, result)
+  }
+
+  claim if succeeds and request is some(:extension(asked)) {
+    any turn: Size { asked.names(result.show, turn) }
   }
 
   claim if succeeds and request is some(:extension(asked)) {

@@ -152,7 +152,7 @@ fn list(path: Path, request: ListRequest) {
   io.write_stdout(report.works(current, request.owner(current.show)))
 }
 
-fn extend(path: Path, request: ExtensionRequest) {
+fn extend(path: Path, request: ExtensionRequest, local: zone.Zone) {
   claim if succeeds { folder.visit returned _ }
   claim (fails Refused(_)) == (folder.visit failed Refused(_))
   claim never fails folder.Problem(:show_exists)
@@ -160,8 +160,6 @@ fn extend(path: Path, request: ExtensionRequest) {
     folder.visit returned shown and request.names(shown.show, turn)
   }
 
-  // An unknown time zone is a bad command line, so it has to be found before anything is saved.
-  local = zone.local(system.time_zone())
   current = folder.visit(path, :extension(request))
   io.write_stdout(report.deadline_line(current, request.turn(current.show), local))
 }
@@ -180,7 +178,11 @@ fn run(path: Path, take command: Command) {
     })
     :canvas(painter, round, size) => answer(path, Request { painter, round, change: :canvas(size) })
     :pass(painter, round) => answer(path, Request { painter, round, change: :pass })
-    :extend(painter, round, deadline) => extend(path, ExtensionRequest { painter, round, deadline })
+    :extend(painter, round, deadline) => {
+      // An unknown time zone is a bad command line, so it has to be found before anything is saved.
+      local = zone.local(system.time_zone())
+      extend(path, ExtensionRequest { painter, round, deadline }, local)
+    }
     :work(painter, title, size, wishes, options) =>
       list(path, ListRequest { painter, change: :put(title, size, wishes, options.or_nearest) })
     :withdraw(painter, title) => list(path, ListRequest { painter, change: :withdraw(title) })
