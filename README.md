@@ -15,6 +15,7 @@ Build it with `stet build`, and put `tmp/main` on your PATH as `walls`.
     walls spring wish Cy 1 north:100-400 south --canvas 150x100    # has to wait for Ann
     walls spring canvas Ann 1 200x140                # Ann hangs, and then Cy
     walls spring pass Cy 2
+    walls spring extend Bob 2 2099-03-06T09:00:00+01:00    # more time for one turn
     walls spring work Ann Harbour 120x90 north:0-300 south --or-nearest    # for any open turn
     walls spring works Ann                           # her list, and where each work hangs
     walls spring withdraw Ann Harbour
@@ -60,14 +61,29 @@ A turn uses the list if the list isn't empty, and the turn has no answer of its 
 Once a work has been listed, earlier versions of the program call the show damaged, and leave it
 alone. So everyone should have this version first, and start `watch` again.
 
-## Sharing the folder
-The exit code is 0 for success, 1 if an answer, a command on a list or a second `init` was refused,
-2 for a bad command line, and 3 for trouble with the folder or the output. After 3 or a crash, an
-answer or a change to a list may or may not have been saved: look at `status` or `works`, or send it
-again, which can't use a second turn.
+## More time for one turn
+`extend PAINTER ROUND DEADLINE` gives a turn a later deadline, written as for `--first-deadline`.
+From then on that's the turn's deadline for answers, for the list and for the fallback, and `status`
+and `watch` go by it. No other deadline moves. The turn keeps its answer, and may still be used
+before its deadline. It can be extended again, and the deadline that it already has changes nothing.
 
-An answer or a change to a list counts from when it gets the folder's lock, and not from when you
-send it. A suspended command, or anything else that holds the lock, can make it late.
+It's refused if the turn is used or its deadline has passed, or if the new deadline is earlier.
+
+**It's also refused if it goes past the deadline of a later turn that's still waiting,** unless both
+turns' wishes are final and lie at least the gap apart. That turn might have to wait for this one,
+and so couldn't get its fallback on time. To wait longer for someone, agree it with the later
+painters and extend their turns first, from the last one back.
+
+Once a turn has been extended, earlier versions of the program call the show damaged, as for lists.
+
+## Sharing the folder
+The exit code is 0 for success, 1 if an answer, a command on a list, an extension or a second `init`
+was refused, 2 for a bad command line, and 3 for trouble with the folder or the output. After 3 or a
+crash, an answer, a change to a list or an extension may or may not have been saved: look at
+`status` or `works`, or send it again, which can't use a second turn.
+
+Each of those counts from when it gets the folder's lock, and not from when you send it. A suspended
+command, or anything else that holds the lock, can make it late.
 
 If you swap the folder's turns.json for a backup, it's trusted. Start `watch` again afterwards.
 
@@ -75,10 +91,10 @@ To share the folder among several accounts, give it their group and mode 2775, a
 umask 002. Keep it on a local disk, since a folder's lock may not reach other machines.
 
 ## What's proved, and what's tested
-### Proved, for every show and for any answers and changes to lists in any order
+### Proved, for every show and for any answers, changes to lists and extensions in any order
 **Turns**
 - The first round goes as the painters were listed, and each later one is the last one backwards.
-  In a show that `init` starts, the deadlines begin at the one given and are the turn time apart.
+  When `init` starts a show, the deadlines begin at the one given and are the turn time apart.
 - Each used turn has exactly the place that strict turn order gives it from the accepted answers and
   from the lists that the turns saw. Given those, the final plan doesn't depend on timing.
 - Each canvas is wholly on its wall, and at least the gap away from every other.
@@ -113,12 +129,22 @@ umask 002. Keep it on a local disk, since a folder's lock may not reach other ma
 - A command on a list is only refused for a reason that's true once passed deadlines are applied.
   It exits with 0 only after it's saved, and with 1 just when it's refused.
 
+**Extensions**
+- An accepted extension gives the turn that was named the deadline that was typed. That turn is
+  still waiting, and its old deadline hadn't come. No other deadline, answer or list changes.
+- Nothing else moves a deadline, and none ever gets earlier. All that's said above of a turn's
+  deadline holds for the new one, so the turn gets no fallback before it.
+- No extension leaves another turn waiting past its own deadline.
+- An extension is only refused for a reason that's true once passed deadlines are applied. The
+  deadline that a waiting turn already has is accepted, and changes nothing.
+- It exits with 0 only after it's saved, and with 1 just when it's refused.
+
 **The folder**
 - The clock and the file are read after the folder's exclusive lock is taken, and that same lock is
   still held at the save. (The file can only be saved through the value that owns the lock.)
-- Whatever is saved reads back as the same show, answers, lists and turns, and is never called
-  damaged.
-- The file is only replaced when an answer, a list or a turn has changed.
+- Whatever is saved reads back as the same show, answers, lists, deadlines and turns, and is never
+  called damaged.
+- The file is only replaced when an answer, a list, a deadline or a turn has changed.
 
 **The plan**
 - A wall's rows go from left to right, and have each of its canvases once, at its own place.
@@ -133,21 +159,26 @@ given, and which names or titles count as the same. They say nothing of a run th
 ### Only tested
 - Which argument fills which option, and that a bad command line or a second `init` is refused.
 - All printed text. The plan is compared with a plain model's after generated answers, and so are
-  the lists and their turns' states after generated changes. The rest is compared with examples.
+  the lists and their turns' states after generated changes and extensions. The rest is compared
+  with examples.
 - Which titles are allowed, and that `work` is refused if a passed deadline has only just used the
   painter's last turn.
-- That a file from before final wishes were checked, or before there were lists, still opens and
-  runs as it did. It can take works, and until then it's saved in the same form.
-- That `status`, `plan`, `works` and `watch` advance the turns, and when `watch` wakes.
+- That a file from before final wishes were checked, or before there were lists or extensions, still
+  opens and runs as it did. It can take works and extensions, and until then it's saved in the same
+  form.
+- That `status`, `plan`, `works` and `watch` advance the turns, and when `watch` wakes, which
+  includes going by a new deadline.
 - That commands at the same time act one after the other, even across a deadline, and that a kill, a
   power cut or a failing disk loses nothing that was reported. It's tested with one account only.
 
 ### Checked on every run
 The saved turns are worked out again from the saved answers and lists, and a file that disagrees is
-refused. So is one that was edited to repeat a name or a painter's title, or to have a standard
-canvas that fits on no wall. For this, the file keeps works that were replaced or withdrawn.
+refused. So is one that was edited to repeat a name or a painter's title, to have a standard canvas
+that fits on no wall, or to shorten a turn's first deadline or hold up a later turn. For this, the
+file keeps works that were replaced or withdrawn.
 
 The time grows with the number of walls, and with the square of the number of canvases. It's about
 0.02 s for 500 canvases on 20 walls, and under a second for 5,000 on 100. For 50,000 it's from ten
 seconds to minutes, and other commands wait meanwhile. Works that turns have to skip add to that:
 it's about a second if 5,000 turns each skip 20, and two or three if 1,000 each skip 1,000.
+Each extension adds a pass over the later turns: about 7 s in all if 50,000 turns are all extended.
