@@ -93,14 +93,15 @@ umask 002. Keep it on a local disk, since a folder's lock may not reach other ma
 ## What's proved, and what's tested
 ### Proved, for every show and for any answers, changes to lists and extensions in any order
 **Turns**
-- The first round goes as the painters were listed, and each later one is the last one backwards.
+- The first round goes as the painters were listed, and each later round reverses the one before.
   When `init` starts a show, the deadlines begin at the one given and are the turn time apart.
-- Each used turn has exactly the place that strict turn order gives it from the accepted answers and
-  from the lists that the turns saw. Given those, the final plan doesn't depend on timing.
+- Each used turn has exactly the place that strict turn order gives it, from the accepted answers
+  and from each list as it stood when its turn was used. Finishing early never changes the plan.
 - Each canvas is wholly on its wall, and at least the gap away from every other.
 - A used turn and its answer never change. An answer at or after the deadline is refused.
-- No turn gets the fallback before its deadline, and none is left waiting past it, or when the rules
-  above let it be used. What a waiting turn is said to lack, it does lack.
+- No turn gets the fallback before its deadline.
+- Whenever the turns are advanced, each one whose deadline has come is used, and so is each that the
+  rules above let be used sooner. A waiting turn does lack what it's said to be waiting for.
 - Final wishes can only be given up, and the canvas hangs inside one of them or nowhere.
 
 **Answers**
@@ -111,10 +112,9 @@ umask 002. Keep it on a local disk, since a folder's lock may not reach other ma
   wall. A refusal for this is about the first wish that can't, and comes only if there's no other
   reason.
 - A refused answer leaves every saved answer as it was.
-- The reason for each refusal of an answer is true, and a valid answer for a waiting turn is never
-  refused before its deadline. But if the turn already has wishes and a size, or uses the list, then
-  an earlier turn's deadline may use it first, and the new answer is refused for that reason.
-- An answer exits with 0 only after it's saved, and with 1 just when it's refused.
+- The reason for each refusal is true, and a valid answer is accepted if its turn is still waiting
+  and its deadline hasn't come. But passed deadlines are applied first. That can free a later turn
+  to hang on its saved answer or its list, and a new answer for that turn is then too late.
 
 **Lists**
 - A turn that uses the list gets the work and the place that the rules above give in strict turn
@@ -126,8 +126,7 @@ umask 002. Keep it on a local disk, since a folder's lock may not reach other ma
 - An accepted work is saved for the painter who was named, as it was typed: in its title's position,
   or else at the end. A withdrawal removes just that title. No other work and no answer changes.
 - `works`, an answer and a refused change leave every list as it was.
-- A command on a list is only refused for a reason that's true once passed deadlines are applied.
-  It exits with 0 only after it's saved, and with 1 just when it's refused.
+- The reason for each refusal is true, once passed deadlines are applied.
 
 **Extensions**
 - An accepted extension gives the turn that was named the deadline that was typed. That turn is
@@ -135,13 +134,16 @@ umask 002. Keep it on a local disk, since a folder's lock may not reach other ma
 - Nothing else moves a deadline, and none ever gets earlier. All that's said above of a turn's
   deadline holds for the new one, so the turn gets no fallback before it.
 - No extension leaves another turn waiting past its own deadline.
-- An extension is only refused for a reason that's true once passed deadlines are applied. The
-  deadline that a waiting turn already has is accepted, and changes nothing.
-- It exits with 0 only after it's saved, and with 1 just when it's refused.
+- An extension is only refused for an unknown painter or round, or by the rules under "More time for
+  one turn". The rule about later turns is cautious: the turn that a refusal names may never really
+  have had to wait.
+- The deadline that a waiting turn already has is accepted, and changes nothing.
 
 **The folder**
-- The clock and the file are read after the folder's exclusive lock is taken, and that same lock is
-  still held at the save. (The file can only be saved through the value that owns the lock.)
+- An answer, a change to a list or an extension exits with 0 only after it's saved, and with 1 just
+  when it's refused.
+- To advance the turns, a command first takes the folder's lock, then reads the clock and the file,
+  and keeps the lock until it has saved.
 - Whatever is saved reads back as the same show, answers, lists, deadlines and turns, and is never
   called damaged.
 - The file is only replaced when an answer, a list, a deadline or a turn has changed.
@@ -173,10 +175,14 @@ given, and which names or titles count as the same. They say nothing of a run th
 
 ### Checked on every run
 The saved turns are worked out again from the saved answers and lists, and a file that disagrees is
-refused. So is one that was edited to repeat a name or a painter's title, to have a standard canvas
-that fits on no wall, or to shorten a turn's first deadline or hold up a later turn. For this, the
-file keeps works that were replaced or withdrawn.
+refused. For this, the file keeps works that were replaced or withdrawn. A file is also refused if
+it repeats a name or a painter's title, has a standard canvas that fits on no wall, or has an
+extension that's no later than the turn's original deadline or that could hold up a later turn.
 
+**Other edits by hand can go unnoticed.** If someone moves the first deadline earlier in the file,
+or shortens or removes an extension, the program goes by the edited deadlines.
+
+## Speed
 The time grows with the number of walls, and with the square of the number of canvases. It's about
 0.02 s for 500 canvases on 20 walls, and under a second for 5,000 on 100. For 50,000 it's from ten
 seconds to minutes, and other commands wait meanwhile. Works that turns have to skip add to that:
