@@ -1,5 +1,49 @@
 # Reviews
 
+## 2027-01-09, at adc9c6f (a second look, where the review below didn't go)
+**No bug found.**
+
+### Tried, on the built program
+- Setting the clock, as the program alone saw it: a microsecond before a deadline and exactly at it,
+  back to 1970, and forward under a running `watch`, which caught up within a minute.
+- 1,000 random shows with a clock that jumps both ways, a third of them with lengths of up to
+  1,000,000,000. `status`, `plan`, `works` and `watch` agreed with each other. No used turn changed,
+  no fallback came before its deadline, and no deadline moved unasked.
+- 4,630 runs of `init`, `wish`, `pass`, `work`, `withdraw`, `extend` and `plan`, each with one
+  system call failed or the program killed there. The file was always the old one or the new, exit
+  codes 0 and 1 were true, and sending the command again finished the job and left no stray file.
+- A read-only show. `watch` with unreadable, deep and busy subfolders, with its output in the
+  folder, with the folder removed or swapped, and under signals.
+- Answering while up to 12 `watch`es were kept busy by another file's writes. It took at most 0.03 s
+  with 500 turns, and up to 5 s with 5,000 turns and three `watch`es.
+- 20 settings of TZ, fractions of a second, names in other scripts or spelled like commands, and
+  README.md's example. With 200 painters and 1,600 works of ten wishes, no command took over 0.2 s.
+
+Not tried: a second account, or a real power cut.
+
+### For the owner to decide
+These are in addition to the eight below, and start from the same show.
+
+1. **A list that has run out holds everyone up.** With two rounds, run `work Cy Dunes 50x50 south`,
+   and pass Ann's and Bob's first turns. Dunes hangs. Cy's second turn is then "waiting for a work
+   that has room", though no work is left, and later canvases wait until its deadline unless Cy
+   acts. The ticket for lists asks for this, but nothing tells Cy to pass.
+2. **"Without regard to case" doesn't hold for Turkish, and joins some German words.** With a
+   painter Yıldız, `pass YILDIZ 1` says that there's no such painter. With two rounds,
+   `work Cy Işık 50x50 south` and then the same with `IŞIK` lists two works, and both hang. The
+   other way round, a work `Masse` replaces `Maße` with no warning. These are Unicode's default
+   rules, and NOTES.md doesn't mention them.
+3. **`watch` falls silent if its path comes to lead to another folder.** Watch through a link, copy
+   the folder, point the link at the copy, and pass all three turns. `plan` is final, but `watch`
+   prints nothing until Ann's deadline. Replacing a folder above the show silences it too. README.md
+   only says to start `watch` again after swapping turns.json.
+4. **The right to write to the folder isn't enough to answer,** though NOTES.md says that it is. If
+   turns.json is read-only, `pass Bob 1` exits with 3, and so does `status` once a fallback is due.
+   README.md says to run `init` with umask 002, but `init` gives no warning if that's forgotten.
+5. **A deadline with a fraction of a second is shown without it.** After
+   `--first-deadline 2099-03-01T18:00:00.5Z`, `status` shows 18:00:00, and extending Ann to that
+   very time is refused as "earlier than the deadline that the turn has now".
+
 ## 2027-01-09, at 2437880 (after `extend`)
 **No bug found.** One sentence of README.md was wrong: it said that a file edited to shorten a
 turn's first deadline is refused. An earlier `first_deadline`, or an extension that's been cut back,
