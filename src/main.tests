@@ -555,6 +555,87 @@ test "a list that breaks the rules can't be made by editing the file" with scena
   })
 }
 
+// Writes a show in which every turn is waiting, and Bob has listed Harbour for the south wall.
+fn write_show_with_harbour(answers: [Str]) {
+  write_file(
+    "show/turns.json",
+    `{"show":{"walls":["north:600x300","south:400x250"],"painters":["Ann","Bob","Cy"],"rounds":`
+      + "{answers.size / 3}"
+      + `,"gap":10,"standard_canvas":"80x60",`
+      + distant_deadlines
+      + `},"answers":[`
+      + answers.join(",")
+      + `],"outcomes":[`
+      + answers.map(_ => `"waiting"`).join(",")
+      + `],"overdue_count":0,"entries":[{"painter":1,"revisions":[{"from_turn":0,"work":`
+      + `{"title":"Harbour","canvas":"120x90","wishes":[{"wall":1,"left":0,"right":400,`
+      + `"height":250}],"or_nearest":false}}]}]}`
+      + "\n",
+  )
+}
+
+const keeps_list = "this turn uses the list; change a size with work, or leave the list with wish"
+
+test "a size alone is refused for a turn that uses the list, until every work hangs"
+    with scenarios {
+  at_noon(() => {
+    write_show_with_harbour([no_answer; 6])
+    before = read_file("show/turns.json")
+    expect_refusal("canvas Bob 1 120x90", "Bob, round 1: {keeps_list}")
+    expect_refusal("canvas bob 2 120x90", "Bob, round 2: {keeps_list}")
+    expect_refusal("canvas Bob 1 601x90", "Bob, round 1: the canvas doesn't fit on any wall")
+    expect read_file("show/turns.json") == before
+
+    expect_reply("pass Ann 1", "Ann, round 1: passed")
+    expect_reply("canvas Bob 2 100x80", "Bob, round 2: waiting for wishes; canvas 100x80")
+  })
+}
+
+test "passed deadlines are applied before a size is held against the list" with scenarios {
+  with_show(() => {
+    expect run_command("show work Bob Harbour 120x90 south").exit_code == 0
+    wait(1h)
+    expect_reply("canvas Bob 2 100x80", "Bob, round 2: waiting for wishes; canvas 100x80")
+
+    expect run_command("show work Ann Sky 90x60 south:0-9").exit_code == 0
+    wait(2h)
+    expect_refusal("canvas Ann 2 90x60", "Ann, round 2: {keeps_list}")
+    set_clock(noon)  // From here, only a fallback that was saved can show.
+    expect run_command("show status").stdout.contains("hangs at north:60-160")
+
+    set_clock(noon + 4h)
+    expect_refusal(
+      "canvas Ann 2 90x60",
+      "Ann, round 2: the turn is already used: hangs at south:130-220 (near wish 1): Sky",
+    )
+  })
+}
+
+test "wishes or a pass still take a turn off the list" with scenarios {
+  at_noon(() => {
+    write_show_with_harbour([no_answer; 3])
+    expect_reply(
+      "wish Bob 1 north --canvas 100x90",
+      "Bob, round 1: waiting for an earlier turn; canvas 100x90; wishes north:0-600",
+    )
+
+    write_show_with_harbour([no_answer; 3])
+    expect_reply("pass Bob 1", "Bob, round 1: passed")
+  })
+}
+
+test "a saved turn that a size took off the list runs as before" with scenarios {
+  at_noon(() => {
+    sized = `{"wishes":[],"is_final":false,"canvas":"120x90"}`
+    write_show_with_harbour([no_answer, sized, no_answer])
+    expect_reply("canvas Bob 1 100x90", "Bob, round 1: waiting for wishes; canvas 100x90")
+
+    set_clock(time.parse("2099-03-02T18:00:00Z") else panic("it's a valid time"))
+    expect run_command("show status").stdout.contains("hangs at north:90-190 (first free space)\n")
+    expect_reply("works Bob", "Harbour, 120x90: not hung; wishes south:0-400")
+  })
+}
+
 test "extend moves one turn's deadline, and status shows it" with scenarios {
   at_noon(() => {
     write_show_without_lists(`"Ann","Bob","Cy"`, distant_deadlines, [no_answer; 6])
