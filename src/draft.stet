@@ -98,6 +98,25 @@ pub spec fn new_final_wishes_have_room(was: Draft, now: Draft) -> Bool {
   }
 }
 
+// A turn that had no answer only comes to have a size alone if its painter has nothing left to
+// hang.
+pub spec fn sizes_strand_no_work(was: Draft, now: Draft) -> Bool {
+  every turn, answer in now.answers {
+    if was.answers[turn].is_blank() and not answer.is_blank() {
+      answer.wishes.size > 0 or answer.is_final or now.all_works_hang(now.show.painter_of(turn))
+    }
+  }
+}
+
+// Some turn has hung each work that's now on the painter's list.
+spec fn Draft.all_works_hang(self, painter: Size) -> Bool {
+  every at, entry in @entries {
+    if entry.painter == painter and entry.work() is not none {
+      any outcome in @outcomes { outcome.entry() == at }
+    }
+  }
+}
+
 pub spec fn keeps_used_turns(was: Draft, now: Draft) -> Bool {
   now.show == was.show and every turn, outcome in was.outcomes {
     outcome is :waiting

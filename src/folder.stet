@@ -63,6 +63,7 @@ pub fn visit(path: Path, request: Submission? = none) -> Draft {
   }
 
   claim before save(_, was, next) { draft.new_final_wishes_have_room(was, next) }
+  claim before save(_, was, next) { draft.sizes_strand_no_work(was, next) }
 
   // The only answer that changes is the one that was asked for, and only the clock closes turns.
   claim before save(_, was, next) {

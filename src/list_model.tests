@@ -114,6 +114,10 @@ fn Model.hanging_turn(self, painter: Size, title: Str) -> Size? {
   none
 }
 
+fn Model.unhung(self, turn: Size, list: [Work]) -> List<Work> {
+  list.filter(work => @hanging_turn(painters[turn], work.title) is none)
+}
+
 fn Model.uses_list(self, turn: Size, list: [Work]) -> Bool {
   @answers[turn] == Answer {} and not list.is_empty()
 }
@@ -133,7 +137,7 @@ fn Model.choice(self, turn: Size, list: [Work], is_overdue: Bool) -> Used? {
     return wished else (if answer.is_final { none } else { @first_free(turn, canvas) }) else Used {}
   }
 
-  unhung = list.filter(work => @hanging_turn(painters[turn], work.title) is none)
+  unhung = @unhung(turn, list)
   for work in unhung {
     near = if work.or_nearest { @nearest(turn, work) } else { none }
     used = @in_wish(turn, work.canvas, work.wishes) else near else continue
@@ -261,9 +265,16 @@ fn extend_both(edit draft: Draft, edit model: Model, turn: Size, delay: Delay, h
   expect is_accepted
 }
 
-// Which answers are refused is left to model.tests.
+// The reasons to refuse an answer that aren't about the list are left to model.tests.
 fn answer_both(edit draft: Draft, edit model: Model, turn: Size, answer: Answer, hours: Int) {
+  list = model.lists[painters[turn]]
+  must_stay_on_list = answer.wishes.is_empty()
+    and not answer.is_final
+    and model.uses_list(turn, list)
+    and not model.unhung(turn, list).is_empty()
   draft.accept(turn, answer, hour(hours)) catch _ { return }
+
+  expect not must_stay_on_list
   model.answers[turn] = answer
 }
 
