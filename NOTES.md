@@ -31,6 +31,7 @@ counts meanwhile, since rules 12 and 13 would then let it count after his deadli
     as it stood when the turn was used. No later change to the list alters a used turn.
 14. Once I'm told of my new deadline, my turn doesn't get the fallback before it.
 15. Extending my turn moves no other turn's deadline.
+16. Giving only a size never takes my turn off a list that still has a work to hang.
 
 ## Other rules
 - Lengths are whole centimetres, up to 1,000,000,000, and a show has up to 1,000 rounds.
@@ -69,7 +70,10 @@ counts meanwhile, since rules 12 and 13 would then let it count after his deadli
 - A work that hangs stays on the list. A title that's withdrawn and listed again goes to the end.
 - Withdrawing the only work empties the list, so the painter's turns with no answer get the standard
   canvas at their deadlines again.
-- A turn's own answer can't be taken back, so that turn never uses the list again.
+- A turn's own answer can't be taken back, so that turn never uses the list again. That includes a
+  size that was given while the list had nothing to hang, or that an earlier version accepted.
+- `canvas` is refused for each of a painter's turns that uses the list, even if there are fewer
+  works left than turns. Any other reason comes first, once passed deadlines are applied.
 - A work's wishes may be too small for it, since they're never final.
 - A nearest place is in whole centimetres, like any other.
 - A painter with no turn left for the list can't add or replace a work, but can still withdraw one.

@@ -47,6 +47,9 @@ title replaces that work in its position. A work that hangs can't be replaced or
 A turn uses the list if the list isn't empty, and the turn has no answer of its own by `wish`,
 `canvas` or `pass`. `work` is refused if each of the painter's turns is used or has its own answer.
 
+`canvas` is refused for a turn that uses the list, while any work on it doesn't hang. Change a work's
+size with `work`, or leave the list with `wish`.
+
 - **In turn.** It takes the first unhung work that can hang: as far left as possible in its first
   wish that has room, or else, with `--or-nearest`, at its nearest place. Skipped works stay for
   later turns. If no work can hang, the turn waits.
@@ -125,6 +128,8 @@ umask 002. Keep it on a local disk, since a folder's lock may not reach other ma
   still on the list as it was, so a withdrawn one never hangs.
 - An accepted work is saved for the painter who was named, as it was typed: in its title's position,
   or else at the end. A withdrawal removes just that title. No other work and no answer changes.
+- A size alone never takes a turn off a list that has a work that doesn't hang. It's only refused
+  for this if there's no other reason.
 - `works`, an answer and a refused change leave every list as it was.
 - The reason for each refusal is true, once passed deadlines are applied.
 

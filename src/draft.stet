@@ -17,6 +17,10 @@ pub fn Answer.is_pass(self) -> Bool { @is_final and @wishes.is_empty() }
 // The turn has no answer of its own.
 pub fn Answer.is_blank(self) -> Bool { @wishes.is_empty() and not @is_final and @canvas is none }
 
+fn Answer.is_only_size(self) -> Bool {
+  @wishes.is_empty() and not @is_final and @canvas is not none
+}
+
 // A turn that's used has no spot if the painter passed, or if there was no room.
 pub type Outcome = waiting | used(Spot?)
 
@@ -530,6 +534,16 @@ pub fn Draft.turn_that_hung(self, entry: Size) -> Size? {
   @outcomes.find_where(outcome => outcome.entry() == entry)
 }
 
+// Whether the list that a waiting turn would use has a work that doesn't hang.
+fn Draft.has_work_to_hang(self, turn: Size) -> Bool {
+  require turn < @answers.size
+  claim if @outcomes[turn] is :waiting and @answers[turn].is_blank() {
+    result == not @all_works_hang(@show.painter_of(turn))
+  }
+
+  lists.has_unhung(@show, @entries, turn, @outcomes[..turn].filter_map(outcome => outcome.entry()))
+}
+
 fn choose(show: Show, answer: Answer, taken: [Stretch]) -> Spot? {
   claim follows_answer(result, show, answer, taken)
 
@@ -728,6 +742,7 @@ pub type Refusal =
   | off_the_wall
   | canvas_too_large
   | wish_too_small(wish: Stretch, canvas: Canvas)
+  | uses_list
 
 // What each refusal tells the painter.
 pub spec fn Refusal.is_true(self, draft: Draft, turn: Size, answer: Answer) -> Bool {
@@ -748,6 +763,11 @@ pub spec fn Refusal.is_true(self, draft: Draft, turn: Size, answer: Answer) -> B
           and is_too_small(wish, canvas, show)
           and every better in 0..rank { not is_too_small(answer.wishes[better], canvas, show) }
       }
+    :uses_list => answer.wishes.size == 0
+      and not answer.is_final
+      and answer.canvas is not none
+      and is_list_turn(show, draft.answers[turn], draft.entries, turn)
+      and not draft.all_works_hang(show.painter_of(turn))
   }
 }
 
@@ -790,6 +810,7 @@ fn Draft.refusal(self, turn: Size, answer: Answer) -> Refusal? {
     if too_small is some(wish) { return :wish_too_small(wish, canvas) }
   }
 
+  if answer.is_only_size() and @uses_list(turn) and @has_work_to_hang(turn) { return :uses_list }
   none
 }
 
@@ -816,6 +837,14 @@ pub fn Draft.accept(edit self, turn: Size, take answer: Answer, now: Moment) {
     }
   }
 
+  // The same goes for a size that would take the turn off the list.
+  claim if fails :uses_list {
+    every other: Refusal {
+      other is :uses_list or not other.is_true(self, turn, old answer)
+    }
+  }
+
+  claim sizes_strand_no_work(old self, self)
   claim if old answer.canvas is not none or old @answers[turn].canvas is none {
     new_final_wishes_have_room(old self, self)
   }

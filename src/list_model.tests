@@ -268,11 +268,15 @@ fn extend_both(edit draft: Draft, edit model: Model, turn: Size, delay: Delay, h
 // The reasons to refuse an answer that aren't about the list are left to model.tests.
 fn answer_both(edit draft: Draft, edit model: Model, turn: Size, answer: Answer, hours: Int) {
   list = model.lists[painters[turn]]
-  must_stay_on_list = answer.wishes.is_empty()
+  must_stay_on_list = model.used[turn] is none
+    and answer.wishes.is_empty()
     and not answer.is_final
     and model.uses_list(turn, list)
     and not model.unhung(turn, list).is_empty()
-  draft.accept(turn, answer, hour(hours)) catch _ { return }
+  draft.accept(turn, answer, hour(hours)) catch refusal {
+    expect (refusal is :uses_list) == must_stay_on_list
+    return
+  }
 
   expect not must_stay_on_list
   model.answers[turn] = answer

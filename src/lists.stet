@@ -142,6 +142,26 @@ spec fn unhung(show: Show, entries: [Entry], at: Int, turn: Size, hung: [Size]) 
   }
 }
 
+// Whether the turn's list has a work that no earlier turn has hung.
+pub fn has_unhung(show: Show, entries: [Entry], turn: Size, hung: [Size]) -> Bool {
+  claim result == any at in 0..entries.size { unhung(show, entries, at, turn, hung) is not none }
+
+  is_hung = hung_marks(entries, hung)
+  painter = show.painter_of(turn)
+  any at, entry in entries {
+    entry.painter == painter and not is_hung[at] and entry.work_in(turn) is not none
+  }
+}
+
+fn hung_marks(entries: [Entry], hung: [Size]) -> List<Bool> {
+  claim result.size == entries.size
+  claim every at in 0..entries.size { result[at] == hung.has(at) }
+
+  var is_hung = List.filled(entries.size, false)
+  for at in hung { is_hung[at] = true }
+  is_hung
+}
+
 // `found` is the first unhung work that has room, at its best spot. It's none only if none has.
 // In the fallback, any work may go to its nearest place.
 spec fn is_first_with_room(
@@ -215,11 +235,8 @@ fn first_with_room(
   proved require are_sound(show, entries)
   claim is_first_with_room(result, is_fallback, show, entries, turn, hung, taken)
 
-  var is_hung = List.filled(entries.size, false)
-  for at in hung { is_hung[at] = true }
-
+  is_hung = hung_marks(entries, hung)
   painter = show.painter_of(turn)
-  prove every at in 0..entries.size { is_hung[at] == hung.has(at) }
   for at, entry in entries {
     // A work is only skipped if it has no room.
     invariant every skipped in 0..at {

@@ -187,7 +187,7 @@ test "the plan is that of strict turn order" (gap: Gap, promises: [Wish?; 6], st
         :turn_is_used => draft.outcomes[turn] is :used(_)
         :wish_too_small(wish, canvas) =>
           slip == wish and answer.canvas == canvas and draft.outcomes[turn] is :waiting
-        :off_the_wall | :canvas_too_large => false
+        :off_the_wall | :canvas_too_large | :uses_list => false
       }
 
       continue

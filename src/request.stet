@@ -91,6 +91,7 @@ fn explain(refusal: Refusal, draft: Draft, turn: Size) -> Text {
     :canvas_too_large => "the canvas doesn't fit on any wall"
     :wish_too_small(wish, canvas) => "{report.stretch_text(draft.show, wish)} can't hold"
       + " a {canvas} canvas, so these wishes can't be made final"
+    :uses_list => "this turn uses the list; change a size with work, or leave the list with wish"
   }
 }
 
