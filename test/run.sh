@@ -18,6 +18,11 @@ expect_text() {
   grep -qF -- "$2" "$1" || { echo "expected '$2' in $1, but got: $(cat "$1")"; exit 1; }
 }
 
+expect_mode() {
+  mode=$(stat -c %a "$1")
+  test "$mode" = "$2" || { echo "expected $1 to have mode $2, but it has $mode"; exit 1; }
+}
+
 umask 002
 expect_exit 0 show init --wall north:400x250 --wall south:300x200 --painter Ann --painter Bob \
   --gap 10 --standard-canvas 50x40 --first-deadline 2999-05-01T18:00:00+02:00 --turn-time 24h
@@ -39,7 +44,13 @@ expect_text err 'has no show'
 
 # A save keeps the file writable by the group, whatever the painter's umask is.
 (umask 077; expect_exit 0 show canvas Ann 1 100x80)
-test "$(stat -c %a show/turns.json)" = 664
+expect_mode show/turns.json 664
+
+# A shared folder's group may write the file, even if init is run with the usual umask.
+mkdir -m 2775 shared
+(umask 022; expect_exit 0 shared init --wall north:400x250 --painter Ann --gap 10 \
+  --standard-canvas 50x40 --first-deadline 2999-05-01T18:00:00Z --turn-time 24h)
+expect_mode shared/turns.json 664
 
 # The first deadline is decades away, so only a change in the folder can wake the watcher.
 timeout 60 "$PROGRAM" show watch > watched &
