@@ -36,7 +36,9 @@ counts meanwhile, since rules 12 and 13 would then let it count after his deadli
 ## Other rules
 - Lengths are whole centimetres, up to 1,000,000,000, and a show has up to 1,000 rounds.
 - The gap is between canvases on one wall. A canvas may touch the end of a wall or of a wish.
-- Anyone who can write to the folder may answer for any painter, or extend any turn.
+- Anyone who can write to both the folder and its turns.json may answer for any painter, or extend
+  any turn. `init` shares the file with a set-group-ID folder's group, if that may write to the
+  folder. An existing file's mode is never changed, and README.md says how to mend an older one.
 - Each turn has its own deadline, which is set at `init`. Only `extend` moves it, and only later.
 - An extension may go up to a later turn's deadline. It may go past it if that turn is used, or if
   both turns' wishes are final and lie at least the gap apart. A refusal names the first turn that's
