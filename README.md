@@ -95,7 +95,8 @@ on a local disk, since a folder's lock may not reach other machines.
 
 A painter needs the right to write both the folder and its turns.json. If the folder is set-group-ID
 and its group may write to it, `init` lets that group read and write the file, whatever the umask.
-Nobody else gets more than the umask allows, and no later command changes the mode.
+Nobody else gains any access by this, even with an access control list, and no later command changes
+the mode.
 
 If painters are told that "access is denied" in an older show, or in a folder that was shared after
 `init`, the file's owner can mend it:
@@ -185,7 +186,7 @@ given, and which names or titles count as the same. They say nothing of a run th
   form.
 - That `status`, `plan`, `works` and `watch` advance the turns, and when `watch` wakes, which
   includes going by a new deadline.
-- The mode that `init` gives the file, even across a crash, and that later commands keep it.
+- The access that `init` gives to the file, even across a crash, and that later commands keep it.
 - That commands at the same time act one after the other, even across a deadline, and that a kill, a
   power cut or a failing disk loses nothing that was reported. It's tested with one account only.
 

@@ -3,7 +3,7 @@
 // and save. The kernel drops it however a process ends, so it's never left stale.
 import file_changes { PendingFile, SaveOptions }
 import io
-import system { OpenFile }
+import system { FsError, OpenFile }
 import ./sharing
 
 const file_name = "turns.json"
@@ -61,8 +61,13 @@ pub fn LockedFile.save_new(self, bytes: [u8]) {
 
   options = SaveOptions { mode: 0o666, overwrite: :nothing }
   file_changes.with_uncommitted_file_in(@folder, file_name, options, pending => {
-    sharing.share_new_file(@folder, pending.file)
-    pending.file.write_at(0, bytes) catch reason { fail @folder.error(file_name, reason) }
+    {
+      sharing.share_new_file(@folder, pending.file)
+      pending.file.write_at(0, bytes)
+    } catch FsError(reason) {
+      fail @folder.error(file_name, reason)
+    }
+
     pending.commit()
   })
 }
