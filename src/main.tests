@@ -697,6 +697,39 @@ test "a saved turn that a size took off the list runs as before" with scenarios 
   })
 }
 
+test "status tells a painter whose list has run out, and the turn still waits" with scenarios {
+  at_noon(() => {
+    write_show_with_harbour([no_answer; 6])
+    expect_reply("pass Ann 1", "Ann, round 1: passed")
+    expect run_command("show status").stdout == """
+      Walls: north:600x300, south:400x250. Gap: 10. All in centimetres.
+      At its deadline, a turn gets its first wish that has room, or else the first free space.
+      Final wishes get no other space. A turn with no size gets the standard canvas, 80x60.
+      A turn with no answer of its own uses its painter's list of works instead, if that isn't empty.
+      At its deadline, if no work can hang, it takes the first unhung work that has a nearest place.
+      If none has, it hangs nothing. It never gets the standard canvas.
+
+      Round  Painter  Deadline                 State
+      1      Ann      2099-03-01 18:00:00 UTC  passed
+      1      Bob      2099-03-02 18:00:00 UTC  hangs at south:0-120 (wish 1): Harbour
+      1      Cy       2099-03-03 18:00:00 UTC  waiting for wishes
+      2      Cy       2099-03-04 18:00:00 UTC  waiting for wishes
+      2      Bob      2099-03-05 18:00:00 UTC  waiting for another work or a pass; all listed works hang
+      2      Ann      2099-03-06 18:00:00 UTC  waiting for wishes
+
+      """
+
+    for (command, state) in [
+      ("work Bob Sky 90x60 north:0-9", "waiting for a work that has room"),
+      ("withdraw Bob Sky", "waiting for another work or a pass; all listed works hang"),
+      ("work Bob Sky 90x60 north", "waiting for an earlier turn"),
+    ] {
+      expect run_command("show {command}").exit_code == 0
+      expect run_command("show status").stdout.contains("2099-03-05 18:00:00 UTC  {state}\n")
+    }
+  })
+}
+
 test "extend moves one turn's deadline, and status shows it" with scenarios {
   at_noon(() => {
     write_show_without_lists(`"Ann","Bob","Cy"`, distant_deadlines, [no_answer; 6])

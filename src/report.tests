@@ -34,7 +34,7 @@ test "a turn that uses the list says what it hung, or what it waits for" {
     "hangs at north:190-290 (near wish 2): Dunes",
     "waiting for a work that has room",
     "waiting for a work that has room",
-    "waiting for a work that has room",
+    "waiting for another work or a pass; all listed works hang",
   ]
 
   draft.change_list(ann, :put(sample_work("Field", [north(0, 400)])), hour(0))
