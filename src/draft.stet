@@ -719,6 +719,11 @@ pub fn Draft.hold_up(self, turn: Size) -> HoldUp {
     }
   }
 
+  // Nobody is told to wait for room, or for an earlier turn, with nothing left to hang.
+  claim if result is :room | :work | :earlier_turn {
+    @answers[turn].canvas is not none or not @all_works_hang(@show.painter_of(turn))
+  }
+
   answer = @answers[turn]
   is_from_list = @uses_list(turn)
   if not is_from_list and answer.wishes.is_empty() { return :wishes }

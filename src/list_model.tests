@@ -216,6 +216,8 @@ fn Model.state(self, turn: Size) -> Text? {
     some(Used { place: some(place), how, title, .. }) =>
       "hangs at {place_text(place)} ({how}): {title}"
     some(_) => "no work to hang by the deadline"
+    none if @unhung(turn, list).is_empty() =>
+      "waiting for another work or a pass; all listed works hang"
     none if @choice(turn, list, false) is none => "waiting for a work that has room"
     none => "waiting for an earlier turn"
   }
