@@ -32,6 +32,7 @@ counts meanwhile, since rules 12 and 13 would then let it count after his deadli
 14. Once I'm told of my new deadline, my turn doesn't get the fallback before it.
 15. Extending my turn moves no other turn's deadline.
 16. Giving only a size never takes my turn off a list that still has a work to hang.
+17. What I'm told of a turn, its deadline and what it's waiting for, is true.
 
 ## Other rules
 - Lengths are whole centimetres, up to 1,000,000,000, and a show has up to 1,000 rounds.

@@ -52,7 +52,8 @@ size with `work`, or leave the list with `wish`.
 
 - **In turn.** It takes the first unhung work that can hang: as far left as possible in its first
   wish that has room, or else, with `--or-nearest`, at its nearest place. Skipped works stay for
-  later turns. If no work can hang, the turn waits.
+  later turns. If no work can hang, the turn waits. It waits even when every work already hangs,
+  since the painter may list another, and `status` then asks for another work or a pass.
 - **The nearest place** is on the wall of the best wish whose wall has room anywhere. It's the free
   place whose centre is closest to that wish's, and the left one on a tie. If none of those walls
   has room, it's the first free space.
@@ -135,6 +136,7 @@ If painters are told that "access is denied" in an older show, or in a folder th
   order, and never the standard canvas. No other turn takes a work.
 - A waiting turn that uses the list sees it as it now stands. No change reaches a turn that's used,
   or one whose deadline has passed.
+- A waiting turn that uses the list is said to have run out just when every work on it hangs.
 - Each work hangs at most once, in its own painter's turn and at its own size. A work that hangs is
   still on the list as it was, so a withdrawn one never hangs.
 - An accepted work is saved for the painter who was named, as it was typed: in its title's position,

@@ -693,6 +693,7 @@ pub table HoldUp | words: Str {
   canvas         | "a canvas size"
   room           | "a wish or a size that has room"
   work           | "a work that has room"
+  another_work   | "another work or a pass; all listed works hang"
   earlier_turn   | "an earlier turn"
 }
 
@@ -703,6 +704,8 @@ pub fn Draft.hold_up(self, turn: Size) -> HoldUp {
   claim if is_list_turn(@show, @answers[turn], @entries, turn) {
     if lists.some_work_can_hang(@show, @entries, turn, entries_in(earlier), hung_in(earlier)) {
       result is :earlier_turn and earlier.has(:waiting)
+    } else if @all_works_hang(@show.painter_of(turn)) {
+      result is :another_work
     } else {
       result is :work
     }
@@ -712,7 +715,7 @@ pub fn Draft.hold_up(self, turn: Size) -> HoldUp {
       :canvas => @answers[turn].canvas is none
       :room => @answers[turn].canvas is some(canvas)
         and space.is_best(none, canvas, @answers[turn].wishes, hung_in(earlier), @show.gap)
-      :work => false
+      :work | :another_work => false
       :earlier_turn => earlier.has(:waiting)
         and @answers[turn].canvas is some(canvas)
         and not space.is_best(none, canvas, @answers[turn].wishes, hung_in(earlier), @show.gap)
@@ -738,7 +741,8 @@ pub fn Draft.hold_up(self, turn: Size) -> HoldUp {
   }
 
   if is_as_wished(found, answer, @entries, turn) { return :earlier_turn }
-  if is_from_list { :work } else { :room }
+  if not is_from_list { return :room }
+  if @has_work_to_hang(turn) { :work } else { :another_work }
 }
 
 pub type Refusal =
