@@ -67,6 +67,9 @@ counts meanwhile, since rules 12 and 13 would then let it count after his deadli
 - A file that's swapped for a backup is trusted.
 - Looking at a show needs no right to write and no room on the disk, unless a turn is due its
   fallback. Then the command ends with 3, since it never reports what it couldn't save.
+- `watch` ends with 3, and says to start it again, if its path no longer leads to the folder that it
+  began with. It does so too if that folder is moved and put back, or loses its turns.json. It
+  prints nothing from another folder, and goes on if a new link leads to the same one.
 - Names are matched without regard to case, and can't hold a colon or start with a dash.
 - Titles follow the same rules, but may hold a colon. `work` with any other title is a bad command
   line. Replacing a work takes the title's new spelling.

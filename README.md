@@ -91,6 +91,9 @@ command, or anything else that holds the lock, can make it late.
 
 If you swap the folder's turns.json for a backup, it's trusted. Start `watch` again afterwards.
 
+`watch` follows one folder. If its path comes to lead to another, or to none, it ends with 3 within
+five seconds, and tells you to start it again. While it's idle it holds no lock.
+
 To share the folder among several accounts, give it their group and mode 2775 before `init`. Keep it
 on a local disk, since a folder's lock may not reach other machines.
 
@@ -187,7 +190,7 @@ given, and which names or titles count as the same. They say nothing of a run th
   opens and runs as it did. It can take works and extensions, and until then it's saved in the same
   form.
 - That `status`, `plan`, `works` and `watch` advance the turns, and when `watch` wakes, which
-  includes going by a new deadline.
+  includes going by a new deadline. That `watch` ends when its path leads elsewhere.
 - The access that `init` gives to the file, even across a crash, and that later commands keep it.
 - That commands at the same time act one after the other, even across a deadline, and that a kill, a
   power cut or a failing disk loses nothing that was reported. It's tested with one account only.
@@ -204,6 +207,7 @@ or shortens or removes an extension, the program goes by the edited deadlines.
 ## Speed
 The time grows with the number of walls, and with the square of the number of canvases. It's about
 0.02 s for 500 canvases on 20 walls, and under a second for 5,000 on 100. For 50,000 it's from ten
-seconds to minutes, and other commands wait meanwhile. Works that turns have to skip add to that:
+seconds to minutes, and other commands wait meanwhile. A `watch` that's working out such a show
+only notices afterwards that its folder has gone. Works that turns have to skip add to the time:
 it's about a second if 5,000 turns each skip 20, and two or three if 1,000 each skip 1,000.
 Each extension adds a pass over the later turns: about 7 s in all if 50,000 turns are all extended.

@@ -218,6 +218,8 @@ fn main() -> u8 {
       folder.Problem(:no_show) => complain(exit_trouble, "{name} has no show; start one with init")
       folder.Problem(:damaged(why)) =>
         complain(exit_trouble, "the show in {name} is damaged: {why}")
+      watch.Lost(lost) =>
+        complain(exit_trouble, "{name} {lost.words}, so watch has ended; start it again")
       io.Error(trouble) => complain(exit_trouble, "{trouble}")
     }
   }
