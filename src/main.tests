@@ -765,6 +765,38 @@ test "extend moves one turn's deadline, and status shows it" with scenarios {
   })
 }
 
+test "a deadline's fraction of a second is shown in full" with scenarios {
+  at_noon(() => {
+    write_file(
+      "show/turns.json",
+      `{"show":{"walls":["north:600x300","south:400x250"],"painters":["Ann","Bob","Cy"],"rounds":1,`
+        + `"gap":10,"standard_canvas":"80x60","first_deadline":"2099-03-01T18:00:00.500Z",`
+        + `"turn_time":1.5},"answers":[`
+        + [no_answer; 3].join(",")
+        + `],"outcomes":["waiting","waiting","waiting"],"overdue_count":0}`,
+    )
+    expect run_command("show status").stdout == """
+      Walls: north:600x300, south:400x250. Gap: 10. All in centimetres.
+      At its deadline, a turn gets its first wish that has room, or else the first free space.
+      Final wishes get no other space. A turn with no size gets the standard canvas, 80x60.
+
+      Round  Painter  Deadline                   State
+      1      Ann      2099-03-01 18:00:00.5 UTC  waiting for wishes
+      1      Bob      2099-03-01 18:00:02 UTC    waiting for wishes
+      1      Cy       2099-03-01 18:00:03.5 UTC  waiting for wishes
+
+      """
+    expect_reply(
+      "extend Ann 1 2099-03-01T18:00:00.5Z",
+      "Ann, round 1: deadline 2099-03-01 18:00:00.5 UTC",
+    )
+    expect_reply(
+      "extend Cy 1 2099-03-01T20:00:00.000250+01:00",
+      "Cy, round 1: deadline 2099-03-01 19:00:00.00025 UTC",
+    )
+  })
+}
+
 test "a turn whose deadline has passed gets the fallback, and not an extension" with scenarios {
   at_noon(() => {
     write_file(
