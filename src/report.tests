@@ -1,3 +1,4 @@
+import time
 import ./samples { hour, north, sample_show, sample_work, south }
 import ./space { Canvas }
 import ./work { Work }
@@ -80,4 +81,35 @@ test "the plan names each work" {
       Ann, round 2: no work to hang by the deadline
 
     """
+}
+
+type Second = Int where -100_000 <= it <= time.max_millis / 1000
+type Digit = Int where 0 <= it <= 9
+type Places = Int where 0 <= it <= 6
+
+// The printed time, typed back in, is the deadline itself.
+fn expect_shown(line: Str, deadline: Moment, offset: Str) {
+  words = line.words().list()
+  at = words.find_where(word => word.has(':') and not word.ends_with(":"))
+    else panic("it has a time")
+  expect time.parse("{words[at - 1]}T{words[at]}{offset}") == deadline
+  expect not (words[at].has('.') and words[at].ends_with("0"))
+}
+
+test "each printed deadline is exact, and has no trailing zeros" (
+  second: Second,
+  digits: [Digit; 6],
+  places: Places,
+) {
+  var micros = 0
+  for place, digit in digits {
+    micros = micros * 10 + if place < places { digit } else { 0 }
+  }
+
+  deadline = Moment.from_seconds(second) + 1us * micros
+  draft = Draft.new(Show { ..sample_show(), first_deadline: deadline, turn_time: 0s })
+  (rule, offset) = each(("UTC0", "Z"), ("NST3:30", "-03:30"))
+  local = zone.parse_posix(rule) else panic("it's a valid zone")
+  expect_shown(deadline_line(draft, 0, local), deadline, offset)
+  for row in status(draft, local).lines().last_items(6) { expect_shown(row, deadline, offset) }
 }
