@@ -86,4 +86,5 @@ counts meanwhile, since rules 12 and 13 would then let it count after his deadli
 - A refused change to a list still advances the turns.
 - In the plan, a free stretch leaves out the gaps at its ends. Until the plan is final, a waiting
   turn may still take it.
-- Deadlines are shown in the reader's own time zone.
+- Deadlines are shown in the reader's own time zone, with any fraction of a second in full and no
+  trailing zeros. They're kept to the microsecond, and finer digits are dropped as they're read.

@@ -184,6 +184,7 @@ given, and which names or titles count as the same. They say nothing of a run th
 - All printed text. The plan is compared with a plain model's after generated answers, and so are
   the lists and their turns' states after generated changes and extensions. The rest is compared
   with examples.
+- That a printed deadline, with any fraction of a second, is exactly the turn's.
 - Which titles are allowed, and that `work` is refused if a passed deadline has only just used the
   painter's last turn.
 - That a file from before final wishes were checked, or before there were lists or extensions, still

@@ -7,7 +7,10 @@ import ./show { Show }
 import ./space { Stretch }
 import ./work { How }
 
-fn time_text(moment: Moment, local: Zone) -> Text { local.format("%Y-%m-%d %H:%M:%S %Z", moment) }
+fn time_text(moment: Moment, local: Zone) -> Text {
+  time = local.format("%Y-%m-%d %H:%M:%S.%f", moment).without_trailing_zeros()
+  "{time} {local.format("%Z", moment)}"
+}
 
 // This is the form that a wish is typed in.
 pub fn stretch_text(show: Show, stretch: Stretch) -> Text {
