@@ -1,14 +1,5 @@
 # Notes
 
-## Open questions about the spec
-**May `extend` go past the deadline of a later turn that's still waiting?** The ticket doesn't list
-that as a refusal, but for now it's refused, unless the two turns can't interfere. Say that Ann's
-turn is extended past Bob's deadline, and she hasn't chosen when his comes. Hanging his canvas then
-breaks strict order (rule 1), giving her the fallback breaks rule 14, and making him wait moves his
-deadline for the fallback (rule 15). So the later turns have to be extended first, from the last one
-back. If the owner would rather have Bob wait, it needs deciding whether a change to his list still
-counts meanwhile, since rules 12 and 13 would then let it count after his deadline.
-
 ## Rules that must always hold
 1. I get exactly the place that I'd have got if we had all chosen in strict turn order, from the
    wishes that were accepted.
@@ -42,8 +33,9 @@ counts meanwhile, since rules 12 and 13 would then let it count after his deadli
   folder. An existing file's mode is never changed, and README.md says how to mend an older one.
 - Each turn has its own deadline, which is set at `init`. Only `extend` moves it, and only later.
 - An extension may go up to a later turn's deadline. It may go past it if that turn is used, or if
-  both turns' wishes are final and lie at least the gap apart. A refusal names the first turn that's
-  in the way.
+  both turns' wishes are final and lie at least the gap apart. Otherwise it's refused, since the
+  later painters should agree to wait, and have their own turns extended first. A refusal names the
+  first turn that's in the way.
 - `extend` is refused for a used turn, even with the deadline that it already has. A refused
   extension still advances the turns.
 - A deadline after the year 9999, in UTC, is a bad command line.

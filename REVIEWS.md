@@ -1,5 +1,8 @@
 # Reviews
 
+The ticket "Five faults in lists, sharing and reports" has since settled points 1, 3, 4 and 5 of the
+review at adc9c6f, and points 1 and 3 of the one at 2437880.
+
 ## 2027-01-09, at adc9c6f (a second look, where the review below didn't go)
 **No bug found.**
 
