@@ -47,8 +47,8 @@ title replaces that work in its position. A work that hangs can't be replaced or
 A turn uses the list if the list isn't empty, and the turn has no answer of its own by `wish`,
 `canvas` or `pass`. `work` is refused if each of the painter's turns is used or has its own answer.
 
-`canvas` is refused for a turn that uses the list, while any work on it doesn't hang. Change a work's
-size with `work`, or leave the list with `wish`.
+`canvas` is refused for a turn that uses the list, while any work on it doesn't hang. Change a
+work's size with `work`, or leave the list with `wish`.
 
 - **In turn.** It takes the first unhung work that can hang: as far left as possible in its first
   wish that has room, or else, with `--or-nearest`, at its nearest place. Skipped works stay for

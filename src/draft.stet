@@ -735,14 +735,14 @@ pub fn Draft.hold_up(self, turn: Size) -> HoldUp {
   taken = @outcomes[..turn].filter_map(outcome => outcome.place())
   found = if is_from_list {
     hung = @outcomes[..turn].filter_map(outcome => outcome.entry())
+    if not lists.has_unhung(@show, @entries, turn, hung) { return :another_work }
     lists.choose(@show, @entries, turn, hung, taken)
   } else {
     choose(@show, answer, taken)
   }
 
   if is_as_wished(found, answer, @entries, turn) { return :earlier_turn }
-  if not is_from_list { return :room }
-  if @has_work_to_hang(turn) { :work } else { :another_work }
+  if is_from_list { :work } else { :room }
 }
 
 pub type Refusal =

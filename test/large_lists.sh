@@ -15,6 +15,8 @@ for number in $(seq 1000); do
 done
 "$PROGRAM" show work Ann 'study: 1000' 50x40 $(seq -f 'north:0-%g' 10000) > /dev/null
 test "$("$PROGRAM" show status | grep -c 'waiting for an earlier turn')" = 999
+refusal=$("$PROGRAM" show canvas Ann 1000 50x40 2>&1) || test $? = 1
+echo "$refusal" | grep -qF 'Ann, round 1000: this turn uses the list'
 
 "$PROGRAM" show wish Ann 1 north > /dev/null
 "$PROGRAM" show works Ann | grep -qFx 'Study: 999, 50x40: hangs at north:59940-59990 in round 1000'
