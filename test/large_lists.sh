@@ -5,11 +5,12 @@ set -eu
 "$PROGRAM" show init --wall north:60000x300 --painter Ann --rounds 1000 --gap 10 \
   --standard-canvas 50x40 --first-deadline 2999-05-01T18:00:00Z --turn-time 1h > /dev/null
 
+# The first turn holds up the others until the list is complete.
+"$PROGRAM" show canvas Ann 1 50x40 > /dev/null
+
 # Every turn has to skip this work, whose wishes are all too narrow.
 "$PROGRAM" show work Ann Skipped 50x40 $(seq -f 'north:0-%g' 40) > /dev/null
 
-# The first turn holds up the others until the list is complete.
-"$PROGRAM" show canvas Ann 1 50x40 > /dev/null
 for number in $(seq 1000); do
   "$PROGRAM" show work Ann "Study: $number" 50x40 north:0-50 --or-nearest > /dev/null
 done
