@@ -9,6 +9,7 @@ import server/scenarios {
   CommandResult, check_all_or_nothing, check_concurrent, checkpoint, main_host, move_clock,
   power_loss, read_file, run_command, start_command, wait, write_file,
 }
+import ./commands/saved_show { SavedShow, no_answer, no_answers }
 
 const noon = time.parse("2030-05-01T12:00:00Z") else panic("it's a valid time")
 
@@ -221,26 +222,9 @@ fn expect_too_small(command: Str, turn_name: Str, wish: Str, canvas: Str) {
   expect read_file("show/turns.json") == before
 }
 
-// Writes a show of one round, as it was saved before final wishes were checked.
-fn write_earlier_show(answers: [Str], outcomes: [Str]) {
-  write_file(
-    "show/turns.json",
-    `{"show":{"walls":["north:600x300","south:400x250"],"painters":["Ann","Bob","Cy"],"rounds":1,`
-      + `"gap":10,"standard_canvas":"80x60","first_deadline":"2099-03-01T18:00:00.000Z",`
-      + `"turn_time":86400},"answers":[`
-      + answers.join(",")
-      + `],"outcomes":[`
-      + outcomes.join(",")
-      + `],"overdue_count":0}`
-      + "\n",
-  )
-}
-
-const no_answer = `{"wishes":[],"is_final":false}`
-
 test "wishes can't be made final unless each holds the canvas" with scenarios {
   at_noon(() => {
-    write_earlier_show([no_answer; 3], [`"waiting"`; 3])
+    SavedShow { answers: no_answers(3) }.write()
     expect_too_small(
       "wish Ann 1 north:0-30 --final --canvas 100x80",
       "Ann, round 1",
@@ -282,18 +266,18 @@ test "wishes can't be made final unless each holds the canvas" with scenarios {
 
 test "an earlier show whose final wishes are too small runs as before" with scenarios {
   at_noon(() => {
-    write_earlier_show(
-      [
+    SavedShow {
+      answers: [
         `{"wishes":[{"wall":0,"left":0,"right":100,"height":300}],"is_final":false,"canvas":"100x80"}`,
         `{"wishes":[{"wall":0,"left":300,"right":330,"height":300}],"is_final":true,"canvas":"100x80"}`,
         no_answer,
       ],
-      [
+      outcomes: [
         `{"used":{"rank":0,"place":{"wall":0,"left":0,"right":100,"height":80}}}`,
         `"waiting"`,
         `"waiting"`,
       ],
-    )
+    }.write()
 
     // This wish is merely taken.
     expect_reply(
@@ -404,32 +388,13 @@ test "a show that init would refuse can't be made by editing the file" with scen
   })
 }
 
-// Writes a show as it was saved before there were lists. Every turn is waiting.
-fn write_show_without_lists(painters: Str, deadlines: Str, answers: [Str]) {
-  write_file(
-    "show/turns.json",
-    `{"show":{"walls":["north:600x300","south:400x250"],"painters":[`
-      + painters
-      + `],"rounds":2,"gap":10,"standard_canvas":"80x60",`
-      + deadlines
-      + `},"answers":[`
-      + answers.join(",")
-      + `],"outcomes":[`
-      + answers.map(_ => `"waiting"`).join(",")
-      + `],"overdue_count":0}`
-      + "\n",
-  )
-}
-
-const distant_deadlines = `"first_deadline":"2099-03-01T18:00:00.000Z","turn_time":86400`
-
 test "a show without works is saved as it was before there were lists" with scenarios {
   at_noon(() => {
     sized = `{"wishes":[],"is_final":false,"canvas":"90x60"}`
-    write_show_without_lists(`"Ann"`, distant_deadlines, [sized, no_answer])
+    SavedShow { painters: [`"Ann"`], answers: [sized, no_answer] }.write()
     expected = read_file("show/turns.json")
 
-    write_show_without_lists(`"Ann"`, distant_deadlines, [no_answer; 2])
+    SavedShow { painters: [`"Ann"`], answers: no_answers(2) }.write()
     expect run_command("show canvas Ann 1 90x60").exit_code == 0
     expect read_file("show/turns.json") == expected
   })
@@ -437,7 +402,7 @@ test "a show without works is saved as it was before there were lists" with scen
 
 test "a listed work hangs when its turn comes, and then can't be replaced" with scenarios {
   at_noon(() => {
-    write_show_without_lists(`"Ann","Bob","Cy"`, distant_deadlines, [no_answer; 6])
+    SavedShow { answers: no_answers(6) }.write()
     harbour = "Harbour, 120x90: not hung; wishes north:100-300"
     expect_reply("work Bob Harbour 120x90 north:100-300", harbour)
     expect_reply(
@@ -471,8 +436,13 @@ test "a listed work hangs when its turn comes, and then can't be replaced" with 
 
 test "a passed deadline is applied before a work is listed" with scenarios {
   at_noon(() => {
-    deadlines = `"first_deadline":"2020-03-01T18:00:00.000Z","turn_time":3153600000`
-    write_show_without_lists(`"Ann"`, deadlines, [no_answer; 2])
+    SavedShow {
+      painters: [`"Ann"`],
+      first_deadline: "2020-03-01T18:00:00.000Z",
+      turn_time: "3153600000",
+      answers: no_answers(2),
+    }.write()
+
     expect_reply(
       "work Ann Dunes 100x280 south north:0-150 --or-nearest",
       "Dunes, 100x280: hangs at north:90-190 in round 2",
@@ -486,12 +456,11 @@ test "a passed deadline is applied before a work is listed" with scenarios {
 test "a work hangs early beside final wishes" with scenarios {
   at_noon(() => {
     promise = `{"wishes":[{"wall":0,"left":0,"right":300,"height":300}],"is_final":true}`
-    write_show_without_lists(`"Ann","Bob"`, distant_deadlines, [
-      promise,
-      no_answer,
-      no_answer,
-      no_answer,
-    ])
+    SavedShow {
+      painters: [`"Ann"`, `"Bob"`],
+      answers: [promise, no_answer, no_answer, no_answer],
+    }.write()
+
     expect_reply(
       "work Bob Harbour 120x90 north:310-600 south",
       "Harbour, 120x90: hangs at north:310-430 in round 1",
@@ -617,31 +586,17 @@ test "a list that breaks the rules can't be made by editing the file" with scena
   })
 }
 
-// Writes a show in which every turn is waiting, and Bob has listed Harbour for the south wall.
-fn write_show_with_harbour(answers: [Str]) {
-  write_file(
-    "show/turns.json",
-    `{"show":{"walls":["north:600x300","south:400x250"],"painters":["Ann","Bob","Cy"],"rounds":`
-      + "{answers.size / 3}"
-      + `,"gap":10,"standard_canvas":"80x60",`
-      + distant_deadlines
-      + `},"answers":[`
-      + answers.join(",")
-      + `],"outcomes":[`
-      + answers.map(_ => `"waiting"`).join(",")
-      + `],"overdue_count":0,"entries":[{"painter":1,"revisions":[{"from_turn":0,"work":`
-      + `{"title":"Harbour","canvas":"120x90","wishes":[{"wall":1,"left":0,"right":400,`
-      + `"height":250}],"or_nearest":false}}]}]}`
-      + "\n",
-  )
-}
+// Bob has listed Harbour for the south wall.
+const harbour_entry = `{"painter":1,"revisions":[{"from_turn":0,"work":{"title":"Harbour",`
+  + `"canvas":"120x90","wishes":[{"wall":1,"left":0,"right":400,"height":250}],`
+  + `"or_nearest":false}}]}`
 
 const keeps_list = "this turn uses the list; change a size with work, or leave the list with wish"
 
 test "a size alone is refused for a turn that uses the list, until every work hangs"
     with scenarios {
   at_noon(() => {
-    write_show_with_harbour([no_answer; 6])
+    SavedShow { answers: no_answers(6), entries: [harbour_entry] }.write()
     before = read_file("show/turns.json")
     expect_refusal("canvas Bob 1 120x90", "Bob, round 1: {keeps_list}")
     expect_refusal("canvas bob 2 120x90", "Bob, round 2: {keeps_list}")
@@ -675,13 +630,13 @@ test "passed deadlines are applied before a size is held against the list" with 
 
 test "wishes or a pass still take a turn off the list" with scenarios {
   at_noon(() => {
-    write_show_with_harbour([no_answer; 3])
+    SavedShow { answers: no_answers(3), entries: [harbour_entry] }.write()
     expect_reply(
       "wish Bob 1 north --canvas 100x90",
       "Bob, round 1: waiting for an earlier turn; canvas 100x90; wishes north:0-600",
     )
 
-    write_show_with_harbour([no_answer; 3])
+    SavedShow { answers: no_answers(3), entries: [harbour_entry] }.write()
     expect_reply("pass Bob 1", "Bob, round 1: passed")
   })
 }
@@ -689,7 +644,7 @@ test "wishes or a pass still take a turn off the list" with scenarios {
 test "a saved turn that a size took off the list runs as before" with scenarios {
   at_noon(() => {
     sized = `{"wishes":[],"is_final":false,"canvas":"120x90"}`
-    write_show_with_harbour([no_answer, sized, no_answer])
+    SavedShow { answers: [no_answer, sized, no_answer], entries: [harbour_entry] }.write()
     expect_reply("canvas Bob 1 100x90", "Bob, round 1: waiting for wishes; canvas 100x90")
 
     set_clock(time.parse("2099-03-02T18:00:00Z") else panic("it's a valid time"))
@@ -700,7 +655,7 @@ test "a saved turn that a size took off the list runs as before" with scenarios 
 
 test "status tells a painter whose list has run out, and the turn still waits" with scenarios {
   at_noon(() => {
-    write_show_with_harbour([no_answer; 6])
+    SavedShow { answers: no_answers(6), entries: [harbour_entry] }.write()
     expect_reply("pass Ann 1", "Ann, round 1: passed")
     expect run_command("show status").stdout == """
       Walls: north:600x300, south:400x250. Gap: 10. All in centimetres.
@@ -733,7 +688,7 @@ test "status tells a painter whose list has run out, and the turn still waits" w
 
 test "extend moves one turn's deadline, and status shows it" with scenarios {
   at_noon(() => {
-    write_show_without_lists(`"Ann","Bob","Cy"`, distant_deadlines, [no_answer; 6])
+    SavedShow { answers: no_answers(6) }.write()
     for arguments in ["Bob 1 2099-03-03T09:00:00Z", "bob 1 2099-03-03T10:00:00+01:00"] {
       expect_reply("extend {arguments}", "Bob, round 1: deadline 2099-03-03 09:00:00 UTC")
     }
@@ -767,14 +722,13 @@ test "extend moves one turn's deadline, and status shows it" with scenarios {
 
 test "a deadline's fraction of a second is shown in full" with scenarios {
   at_noon(() => {
-    write_file(
-      "show/turns.json",
-      `{"show":{"walls":["north:600x300","south:400x250"],"painters":["Ann","Bob","Cy"],"rounds":1,`
-        + `"gap":10,"standard_canvas":"80x60","first_deadline":"2099-03-01T18:00:00.500Z",`
-        + `"turn_time":1.5},"answers":[`
-        + [no_answer; 3].join(",")
-        + `],"outcomes":["waiting","waiting","waiting"],"overdue_count":0}`,
-    )
+    saved = SavedShow {
+      first_deadline: "2099-03-01T18:00:00.500Z",
+      turn_time: "1.5",
+      answers: no_answers(3),
+    }
+
+    write_file("show/turns.json", saved.text())  // A file needn't end with a newline.
     expect run_command("show status").stdout == """
       Walls: north:600x300, south:400x250. Gap: 10. All in centimetres.
       At its deadline, a turn gets its first wish that has room, or else the first free space.
@@ -799,14 +753,14 @@ test "a deadline's fraction of a second is shown in full" with scenarios {
 
 test "a turn whose deadline has passed gets the fallback, and not an extension" with scenarios {
   at_noon(() => {
-    write_file(
-      "show/turns.json",
-      `{"show":{"walls":["north:600x300","south:400x250"],"painters":["Ann","Bob"],"rounds":1,`
-        + `"gap":10,"standard_canvas":"80x60","first_deadline":"2020-03-01T18:00:00.000Z",`
-        + `"turn_time":2524608000},"answers":[`
-        + [no_answer; 2].join(",")
-        + `],"outcomes":["waiting","waiting"],"overdue_count":0}`,
-    )
+    saved = SavedShow {
+      painters: [`"Ann"`, `"Bob"`],
+      first_deadline: "2020-03-01T18:00:00.000Z",
+      turn_time: "2524608000",
+      answers: no_answers(2),
+    }
+
+    write_file("show/turns.json", saved.text())
     expect_refusal(
       "extend Ann 1 2099-03-01T18:00:00Z",
       "Ann, round 1: the turn is already used: hangs at north:0-80 (first free space, standard canvas)",
