@@ -808,8 +808,6 @@ test "an extension that's refused, or gives the same deadline, changes nothing" 
   })
 }
 
-const ann_extension = "show extend Ann 1 2030-05-01T13:30:00Z"
-
 test "a refused extension still advances the turns" with scenarios {
   with_show(() => {
     wait(1h)
@@ -827,7 +825,7 @@ test "an extension that breaks the rules can't be made by editing the file" with
     ("]]}", `]],"other_overdue":[1]}`),
   )
   with_show(() => {
-    expect run_command(ann_extension).exit_code == 0
+    expect run_command("show extend Ann 1 2030-05-01T13:30:00Z").exit_code == 0
     saved = read_file("show/turns.json") else panic("init saved it")
     write_file("show/turns.json", saved.replace(from, to))
     expect run_command("show status")
@@ -835,70 +833,72 @@ test "an extension that breaks the rules can't be made by editing the file" with
   })
 }
 
-table Concurrent | arguments: Str {
-  ann_north      | "show wish Ann 1 north --canvas 100x80"
-  ann_final      | "show wish Ann 1 south --final"
-  ann_narrow     | "show wish Ann 1 south:0-60 --final"
-  ann_canvas     | "show canvas Ann 1 70x50"
-  ann_pass       | "show pass Ann 1"
-  bob_north      | "show wish Bob 1 north --canvas 90x60"
-  status         | "show status"
-}
-
 test "two commands at once act as if one ran after the other" with scenarios {
-  first = each(Concurrent.all)
-  second = each(Concurrent.all)
-  with_show(() => check_concurrent(first.arguments, second.arguments, reads: ["show status"]))
+  commands = [
+    "show wish Ann 1 north --canvas 100x80",
+    "show wish Ann 1 south --final",
+    "show wish Ann 1 south:0-60 --final",
+    "show canvas Ann 1 70x50",
+    "show pass Ann 1",
+    "show wish Bob 1 north --canvas 90x60",
+    "show status",
+  ]
+  (first, second) = (each(commands), each(commands))
+  with_show(() => check_concurrent(first, second, reads: ["show status"]))
 }
 
 test "whatever fails, an answer and the turns that it frees are saved together" with scenarios {
   with_show(() => {
-    expect run_command(Concurrent.bob_north.arguments).exit_code == 0
-    check_all_or_nothing(Concurrent.ann_north.arguments)
+    expect run_command("show wish Bob 1 north --canvas 90x60").exit_code == 0
+    check_all_or_nothing("show wish Ann 1 north --canvas 100x80")
   })
 }
 
-table OnList | arguments: Str {
-  add        | "show work Bob Sky 70x50 north"
-  replace    | "show work Bob Dunes 80x60 north"
-  withdraw   | "show withdraw Bob Dunes"
-  ann_work   | "show work Ann Dunes 100x80 south"
-  bob_pass   | "show pass Bob 1"
-}
-
-const bob_dunes = "show work Bob Dunes 90x60 south"
-
 test "two changes to the lists at once act as if one ran after the other" with scenarios {
-  first = each(OnList.all)
-  second = each(OnList.all)
+  commands = [
+    "show work Bob Sky 70x50 north",
+    "show work Bob Dunes 80x60 north",
+    "show withdraw Bob Dunes",
+    "show work Ann Dunes 100x80 south",
+    "show pass Bob 1",
+  ]
+  (first, second) = (each(commands), each(commands))
   with_show(() => {
-    expect run_command(bob_dunes).exit_code == 0
-    check_concurrent(first.arguments, second.arguments, reads: ["show status", "show works Bob"])
+    expect run_command("show work Bob Dunes 90x60 south").exit_code == 0
+    check_concurrent(first, second, reads: ["show status", "show works Bob"])
   })
 }
 
 test "whatever fails, a change to a list and the turns that it frees are saved together"
     with scenarios {
-  change = each(OnList.replace, OnList.withdraw, OnList.ann_work)
+  change = each(
+    "show work Bob Dunes 80x60 north",
+    "show withdraw Bob Dunes",
+    "show work Ann Dunes 100x80 south",
+  )
   with_show(() => {
-    expect run_command(bob_dunes).exit_code == 0
-    check_all_or_nothing(change.arguments)
+    expect run_command("show work Bob Dunes 90x60 south").exit_code == 0
+    check_all_or_nothing(change)
+  })
+}
+
+// Starts the commands at about the time of Ann's first deadline. The simulation pauses each at its
+// file operations, some until after the deadline.
+fn race_first_deadline(commands: [Str]) -> List<CommandResult> {
+  set_clock(noon + 1h - 2s)
+  simulate(only: [], () => {
+    sim.set_max_delay(2s)
+    tasks.map_index(commands.size, index => {
+      _ = tasks.sleep(1s * Sim.below(4))
+      run_command(commands[index])
+    })
   })
 }
 
 test "a work that's withdrawn as its deadline comes hangs just if that's refused" with scenarios {
   with_show(() => {
     expect run_command("show work Ann Dunes 90x60 south:0-9").exit_code == 0
-    set_clock(noon + 1h - 2s)
-    commands = ["show withdraw Ann Dunes", "show works Ann"]
-    results = simulate(only: [], () => {
-      sim.set_max_delay(2s)
-      tasks.map_index(commands.size, index => {
-        _ = tasks.sleep(1s * Sim.below(4))
-        run_command(commands[index])
-      })
-    })
-
+    results = race_first_deadline(["show withdraw Ann Dunes", "show works Ann"])
     wait(1m)
     status = run_command("show status").stdout
     if results[0] == CommandResult {} {
@@ -911,24 +911,14 @@ test "a work that's withdrawn as its deadline comes hangs just if that's refused
   })
 }
 
-// The simulation pauses each command at its file operations, some until after the deadline.
 test "of two answers and the fallback, exactly one gets the turn, and all are told so"
     with scenarios {
   with_show(() => {
-    set_clock(noon + 1h - 2s)
-    commands = [
+    results = race_first_deadline([
       "show wish Ann 1 south --canvas 90x60",
       "show wish Ann 1 north:200-400 --canvas 90x60",
       "show status",
-    ]
-    results = simulate(only: [], () => {
-      sim.set_max_delay(2s)
-      tasks.map_index(commands.size, index => {
-        _ = tasks.sleep(1s * Sim.below(4))
-        run_command(commands[index])
-      })
-    })
-
+    ])
     outcome = match (results[0].exit_code, results[1].exit_code) {
       (0, 1) => "hangs at south:0-90 (wish 1)"
       (1, 0) => "hangs at north:200-290 (wish 1)"
@@ -946,40 +936,29 @@ test "of two answers and the fallback, exactly one gets the turn, and all are to
   })
 }
 
-table OnDeadline | arguments: Str {
-  ann_sooner     | "show extend Ann 1 2030-05-01T13:30:00Z"
-  ann_later      | "show extend Ann 1 2030-05-01T14:30:00Z"
-  bob_later      | "show extend Bob 1 2030-05-01T15:00:00Z"
-  ann_pass       | "show pass Ann 1"
-}
-
 test "two extensions at once act as if one ran after the other" with scenarios {
-  first = each(OnDeadline.all)
-  second = each(OnDeadline.all)
-  with_show(() => check_concurrent(first.arguments, second.arguments, reads: ["show status"]))
+  commands = [
+    "show extend Ann 1 2030-05-01T13:30:00Z",
+    "show extend Ann 1 2030-05-01T14:30:00Z",
+    "show extend Bob 1 2030-05-01T15:00:00Z",
+    "show pass Ann 1",
+  ]
+  (first, second) = (each(commands), each(commands))
+  with_show(() => check_concurrent(first, second, reads: ["show status"]))
 }
 
 test "whatever fails, an extension and the turns that are due are saved together" with scenarios {
   delay = each(0s, 1h)
   with_show(() => {
     wait(delay)
-    check_all_or_nothing(OnDeadline.bob_later.arguments)
+    check_all_or_nothing("show extend Bob 1 2030-05-01T15:00:00Z")
   })
 }
 
 test "an extension that races with the deadline holds off the fallback, unless it's refused"
     with scenarios {
   with_show(() => {
-    set_clock(noon + 1h - 2s)
-    commands: List<Text> = [ann_extension, "show status"]
-    results = simulate(only: [], () => {
-      sim.set_max_delay(2s)
-      tasks.map_index(commands.size, index => {
-        _ = tasks.sleep(1s * Sim.below(4))
-        run_command(commands[index])
-      })
-    })
-
+    results = race_first_deadline(["show extend Ann 1 2030-05-01T13:30:00Z", "show status"])
     power_loss()
     wait(29m)
     status = run_command("show status").stdout
@@ -996,7 +975,7 @@ test "an extension that races with the deadline holds off the fallback, unless i
 
 test "what status has shown survives a power cut, even if its writer was killed" with scenarios {
   with_show(() => {
-    _ = simulate(only: [:crash], () => run_command(Concurrent.ann_north.arguments))
+    _ = simulate(only: [:crash], () => run_command("show wish Ann 1 north --canvas 100x80"))
     shown = run_command("show status")
     power_loss()
     expect shown.exit_code == 0 and run_command("show status") == shown
@@ -1006,7 +985,7 @@ test "what status has shown survives a power cut, even if its writer was killed"
 test "on a full disk, a show can be read until there's a fallback to save" with scenarios {
   command = "show {each("plan", "status", "pass Ann 1")}"
   with_show(() => {
-    expect run_command(Concurrent.ann_north.arguments).exit_code == 0
+    expect run_command("show wish Ann 1 north --canvas 100x80").exit_code == 0
     with_room = run_command(command)
     main_host().edit_disk(disk => { disk.free_bytes = 0 })
 
