@@ -9,32 +9,32 @@ import server/scenarios {
   CommandResult, check_all_or_nothing, check_concurrent, checkpoint, main_host, move_clock,
   power_loss, read_file, run_command, start_command, wait, write_file,
 }
-import ./commands/saved_show { SavedShow, no_answer, no_answers }
+import ./commands/saved_show { SavedShow, harbour_entry, no_answer, no_answers }
 
-const noon = time.parse("2030-05-01T12:00:00Z") else panic("it's a valid time")
+pub const noon = time.parse("2030-05-01T12:00:00Z") else panic("it's a valid time")
 
 // The turns are Ann, Bob, Bob and Ann, and their deadlines are 13:00 to 16:00.
-const init = "show init --wall north:400x250 --wall south:300x200 --painter Ann --painter Bob"
+pub const init = "show init --wall north:400x250 --wall south:300x200 --painter Ann --painter Bob"
   + " --rounds 2 --gap 10 --standard-canvas 50x40 --first-deadline 2030-05-01T13:00:00Z"
   + " --turn-time 1h"
 
-fn set_clock(to: Moment) { move_clock(to - Moment.from_ms(checkpoint().at)) }
+pub fn set_clock(to: Moment) { move_clock(to - Moment.from_ms(checkpoint().at)) }
 
-fn at_noon(scene: fn()) {
+pub fn at_noon(scene: fn()) {
   scenarios.run(main, autostart: false, () => {
     set_clock(noon)
     scene()
   })
 }
 
-fn with_show(scene: fn()) {
+pub fn with_show(scene: fn()) {
   at_noon(() => {
     expect run_command(init).exit_code == 0
     scene()
   })
 }
 
-fn complaint(exit_code: Int, message: Str) -> CommandResult {
+pub fn complaint(exit_code: Int, message: Str) -> CommandResult {
   CommandResult { exit_code, stderr: "walls: {message}\n" }
 }
 
@@ -56,88 +56,12 @@ test "status states the fallback, and applies it to overdue turns" with scenario
   })
 }
 
-test "a bad setup starts nothing" with scenarios {
-  at_noon(() => {
-    expect run_command(init + " --painter ANN") == complaint(2, "the painter ANN is listed twice")
-    for option in ["--wall east", "--rounds 0", "--gap -1", "--turn-time=-1h", "--painter a:b"] {
-      expect run_command("{init} {option}").exit_code == 2
-    }
-
-    expect run_command("show status") == complaint(3, `"show": no such file or folder`)
-  })
-}
-
-test "a second init is refused" with scenarios {
-  with_show(() => {
-    expect run_command(init) == complaint(1, "show already has a show")
-  })
-}
-
 test "of two inits at once, one wins" with scenarios {
   at_noon(() => check_concurrent(init, init + " --painter Cy"))
 }
 
 test "whatever fails, a show is started whole or not at all" with scenarios {
   at_noon(() => check_all_or_nothing(init))
-}
-
-type Mode = Int where 0 <= it <= 0o7777
-
-fn make_folder_and_umask(mode: Mode, umask: Int) {
-  main_host().run_function(() => {
-    io.make_folders("show")
-    file_details.chmod("show", mode)
-  })
-
-  main_host().edit_disk(disk => { disk.default_umask = umask })
-}
-
-fn file_mode() -> Int? {
-  main_host().run_function(() => file_details.metadata("show/turns.json", follow: false)?.mode)
-}
-
-test "init adds a shared folder's group to what the umask allows, and nobody else" with scenarios {
-  (folder_mode, is_shared) = each(
-    (0o2775, true),
-    (0o2770, true),
-    (0o2730, true),
-    (0o3777, true),
-    (0o2755, false),
-    (0o2757, false),
-    (0o1777, false),
-    (0o775, false),
-  )
-  umask = each(0, 0o002, 0o022, 0o027, 0o044, 0o070, 0o077)
-  at_noon(() => {
-    make_folder_and_umask(Mode(folder_mode), umask)
-    expect run_command(init).exit_code == 0
-    expected = (0o666 & ~umask) | (if is_shared { 0o060 } else { 0 })
-    expect file_mode() == expected
-
-    main_host().edit_disk(disk => { disk.default_umask = 0o077 - umask })
-    expect run_command("show pass Ann 1").exit_code == 0
-    expect file_mode() == expected
-  })
-}
-
-test "no command changes the mode of a file that's already there" with scenarios {
-  with_show(() => {
-    make_folder_and_umask(0o2775, 0o002)
-    for (command, exit_code) in [(init, 1), ("show status", 0), ("show pass Ann 1", 0)] {
-      expect run_command(command).exit_code == exit_code and file_mode() == 0o644
-    }
-  })
-}
-
-// A second init is refused, so it couldn't mend the mode.
-test "whatever fails, a shared show's file never appears without the group's rights"
-    with scenarios {
-  at_noon(() => {
-    make_folder_and_umask(0o2775, 0o077)
-    result = simulate(() => run_command(init))
-    power_loss()
-    expect file_mode() == 0o660 or (file_mode() is none and result.exit_code != 0)
-  })
 }
 
 test "whatever fails, the fallback is applied once" with scenarios {
@@ -147,121 +71,12 @@ test "whatever fails, the fallback is applied once" with scenarios {
   })
 }
 
-fn expect_reply(command: Str, reply: Str) {
+pub fn expect_reply(command: Str, reply: Str) {
   expect run_command("show {command}") == CommandResult { stdout: "{reply}\n" }
 }
 
-fn expect_refusal(command: Str, reason: Str) {
+pub fn expect_refusal(command: Str, reason: Str) {
   expect run_command("show {command}") == complaint(1, "refused: {reason}")
-}
-
-test "wishes and sizes can come separately, and in any order" with scenarios {
-  with_show(() => {
-    expect_reply("canvas bob 1 120x80", "Bob, round 1: waiting for wishes; canvas 120x80")
-    expect_reply(
-      "wish Bob 1 north:0-150 south",
-      "Bob, round 1: waiting for an earlier turn; canvas 120x80; wishes north:0-150 south:0-300",
-    )
-    expect_reply("wish Ann 1 NORTH", "Ann, round 1: waiting for a canvas size; wishes north:0-400")
-    expect_reply("canvas Ann 1 100x90", "Ann, round 1: hangs at north:0-100 (wish 1)")
-    expect run_command("show status").stdout.contains("hangs at south:0-120 (wish 2)")
-    expect_reply(
-      "wish Bob 2 south --canvas 171x10",
-      "Bob, round 2: waiting for a wish or a size that has room; canvas 171x10; wishes south:0-300",
-    )
-    expect_reply("canvas Bob 2 170x10", "Bob, round 2: hangs at south:130-300 (wish 1)")
-    expect_reply("pass Ann 2", "Ann, round 2: passed")
-  })
-}
-
-test "final wishes let a later turn finish early, and then can't change" with scenarios {
-  with_show(() => {
-    for _ in 0..2 {
-      expect_reply(
-        "wish Ann 1 north --final",
-        "Ann, round 1: waiting for a canvas size; final wishes north:0-400",
-      )
-    }
-
-    expect_reply("wish Bob 1 south --canvas 90x60", "Bob, round 1: hangs at south:0-90 (wish 1)")
-    expect_refusal(
-      "wish Ann 1 south --final",
-      "Ann, round 1: the wishes are final; you can still give a canvas size, or pass",
-    )
-  })
-}
-
-test "a refused answer changes nothing" with scenarios {
-  with_show(() => {
-    before = read_file("show/turns.json")
-    expect_refusal("pass Cy 1", "there's no painter called Cy")
-    expect_refusal("pass Ann 0", "there's no round 0; the last is 2")
-    expect_refusal("pass Ann 3", "there's no round 3; the last is 2")
-    expect_refusal("wish Ann 1 north east", "there's no wall called east")
-    expect_refusal("wish Ann 1 south:0-301", "Ann, round 1: a wish runs past the end of its wall")
-    expect_refusal("canvas Ann 1 401x1", "Ann, round 1: the canvas doesn't fit on any wall")
-    for command in [
-      "wish Ann 1 --final",
-      "wish Ann 1 north:9-9",
-      "wish Ann north",
-      "canvas Ann 1 0x1",
-    ] {
-      expect run_command("show {command}").exit_code == 2
-    }
-
-    expect read_file("show/turns.json") == before
-  })
-}
-
-fn expect_too_small(command: Str, turn_name: Str, wish: Str, canvas: Str) {
-  before = read_file("show/turns.json")
-  expect_refusal(
-    command,
-    "{turn_name}: {wish} can't hold a {canvas} canvas, so these wishes can't be made final",
-  )
-  expect read_file("show/turns.json") == before
-}
-
-test "wishes can't be made final unless each holds the canvas" with scenarios {
-  at_noon(() => {
-    SavedShow { answers: no_answers(3) }.write()
-    expect_too_small(
-      "wish Ann 1 north:0-30 --final --canvas 100x80",
-      "Ann, round 1",
-      "north:0-30",
-      "100x80",
-    )
-    expect_reply(
-      "wish Ann 1 north:0-100 --final --canvas 100x300",
-      "Ann, round 1: hangs at north:0-100 (wish 1)",
-    )
-    expect_too_small(
-      "wish Bob 1 north:300-600 south --final --canvas 100x251",
-      "Bob, round 1",
-      "south:0-400",
-      "100x251",
-    )
-    expect_reply(
-      "wish Cy 1 north:0-30 --canvas 100x80",
-      "Cy, round 1: waiting for a wish or a size that has room; canvas 100x80; wishes north:0-30",
-    )
-    expect_too_small(
-      "wish Cy 1 south north:200-299 north:400-450 --final",
-      "Cy, round 1",
-      "north:200-299",
-      "100x80",
-    )
-
-    // The standard canvas, which is 80 wide, doesn't count.
-    expect_reply(
-      "wish Bob 1 north:300-330 --final",
-      "Bob, round 1: waiting for a canvas size; final wishes north:300-330",
-    )
-    expect_reply(
-      "wish Bob 1 north:300-330 --final --canvas 100x80",
-      "Bob, round 1: waiting for a wish or a size that has room; canvas 100x80; final wishes north:300-330",
-    )
-  })
 }
 
 test "an earlier show whose final wishes are too small runs as before" with scenarios {
@@ -287,88 +102,6 @@ test "an earlier show whose final wishes are too small runs as before" with scen
 
     set_clock(time.parse("2099-03-02T18:00:00Z") else panic("it's a valid time"))
     expect run_command("show plan").stdout.ends_with("Bob, round 1: no room by the deadline\n")
-  })
-}
-
-test "the size that's given with final wishes counts, and not the earlier one" with scenarios {
-  with_show(() => {
-    expect run_command("show canvas Ann 1 30x80").exit_code == 0
-    expect_too_small(
-      "wish ann 1 NORTH:0-30 --final --canvas 31x80",
-      "Ann, round 1",
-      "north:0-30",
-      "31x80",
-    )
-
-    expect run_command("show canvas Ann 1 100x80").exit_code == 0
-    expect_reply(
-      "wish Ann 1 north:0-30 --final --canvas 30x80",
-      "Ann, round 1: hangs at north:0-30 (wish 1)",
-    )
-  })
-}
-
-test "final wishes take any new size, and a painter with a size can pass" with scenarios {
-  with_show(() => {
-    expect run_command("show wish Ann 1 north:0-30 --final").exit_code == 0
-    expect_reply(
-      "canvas Ann 1 100x80",
-      "Ann, round 1: waiting for a wish or a size that has room; canvas 100x80; final wishes north:0-30",
-    )
-    expect_reply("canvas Ann 1 30x80", "Ann, round 1: hangs at north:0-30 (wish 1)")
-
-    expect run_command("show wish Bob 1 south:0-30 --canvas 100x80").exit_code == 0
-    expect_reply("pass Bob 1", "Bob, round 1: passed")
-  })
-}
-
-test "any other reason to refuse comes before a wish that's too small" with scenarios {
-  with_show(() => {
-    slip = "north:0-30 --final --canvas"
-    expect_refusal("wish Ann 1 east {slip} 100x80", "there's no wall called east")
-    expect_refusal(
-      "wish Ann 1 north:0-20 south:0-301 {slip} 100x80",
-      "Ann, round 1: a wish runs past the end of its wall",
-    )
-    expect_refusal("wish Ann 1 {slip} 401x80", "Ann, round 1: the canvas doesn't fit on any wall")
-
-    expect run_command("show wish Bob 1 south --final").exit_code == 0
-    expect_refusal(
-      "wish Bob 1 {slip} 100x80",
-      "Bob, round 1: the wishes are final; you can still give a canvas size, or pass",
-    )
-
-    wait(1h)
-    expect_refusal(
-      "wish Ann 1 {slip} 100x80",
-      "Ann, round 1: the turn is already used: hangs at north:0-50 (first free space, standard canvas)",
-    )
-  })
-}
-
-test "wishes that are refused as too small still advance the turns" with scenarios {
-  with_show(() => {
-    wait(1h)
-    expect_refusal(
-      "wish Bob 1 south:0-30 --final --canvas 100x80",
-      "Bob, round 1: south:0-30 can't hold a 100x80 canvas, so these wishes can't be made final",
-    )
-
-    set_clock(noon)  // From here, only a fallback that was saved can show.
-    status = run_command("show status").stdout
-    expect status.contains("hangs at north:0-50") and status.count("waiting for wishes\n") == 3
-  })
-}
-
-test "a late answer is refused, even after the clock is set back" with scenarios {
-  with_show(() => {
-    for clock in [noon + 1h, noon] {
-      set_clock(clock)
-      expect_refusal(
-        "wish Ann 1 south --canvas 90x60",
-        "Ann, round 1: the turn is already used: hangs at north:0-50 (first free space, standard canvas)",
-      )
-    }
   })
 }
 
@@ -585,11 +318,6 @@ test "a list that breaks the rules can't be made by editing the file" with scena
       == complaint(3, "the show in show is damaged: its turns don't follow from its answers")
   })
 }
-
-// Bob has listed Harbour for the south wall.
-const harbour_entry = `{"painter":1,"revisions":[{"from_turn":0,"work":{"title":"Harbour",`
-  + `"canvas":"120x90","wishes":[{"wall":1,"left":0,"right":400,"height":250}],`
-  + `"or_nearest":false}}]}`
 
 const keeps_list = "this turn uses the list; change a size with work, or leave the list with wish"
 

@@ -4,6 +4,11 @@ import server/scenarios { write_file }
 
 pub const no_answer = `{"wishes":[],"is_final":false}`
 
+// Bob has listed Harbour for the south wall.
+pub const harbour_entry = `{"painter":1,"revisions":[{"from_turn":0,"work":{"title":"Harbour",`
+  + `"canvas":"120x90","wishes":[{"wall":1,"left":0,"right":400,"height":250}],`
+  + `"or_nearest":false}}]}`
+
 // Each field is a piece of turns.json. Without `entries`, it has the form of the first version.
 pub data SavedShow {
   painters: List<Text> = [`"Ann"`, `"Bob"`, `"Cy"`],
