@@ -102,3 +102,14 @@ test "a refused extension still advances the turns" with scenarios {
     expect run_command("show status").stdout.contains("hangs at north:0-50")
   })
 }
+
+test "an extension is refused even one second past the next turn's deadline" with scenarios {
+  at_noon(() => {
+    SavedShow { first_deadline: "2099-03-01T17:00:00.000Z", answers: no_answers(3) }.write()
+    expect_refusal(
+      "extend Ann 1 2099-03-02T17:00:01Z",
+      "Ann, round 1: Bob, round 1 might have to wait past its own deadline;"
+        + " give an earlier one, or extend the later turns first",
+    )
+  })
+}

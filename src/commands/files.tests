@@ -1,6 +1,6 @@
 // Older saved files still open, and one that's been edited against the rules doesn't.
 import time
-import server/scenarios { read_file, run_command, write_file }
+import server/scenarios { read_file, run_command, wait, write_file }
 import ../main { at_noon, complaint, expect_reply, set_clock, with_show }
 import ./saved_show { SavedShow, harbour_entry, no_answer, no_answers }
 
@@ -13,6 +13,35 @@ test "a show without works is saved as it was before there were lists" with scen
     SavedShow { painters: [`"Ann"`], answers: no_answers(2) }.write()
     expect run_command("show canvas Ann 1 90x60").exit_code == 0
     expect read_file("show/turns.json") == expected
+  })
+}
+
+test "a show that needs every field of the file is saved with them in order" with scenarios {
+  with_show(() => {
+    for command in [
+      "wish Ann 1 north --final",
+      "wish Bob 1 south --final",
+      "extend Ann 1 2030-05-01T14:30:00Z",
+      "work Bob Sky 90x60 north",
+    ] {
+      expect run_command("show {command}").exit_code == 0
+    }
+
+    wait(2h)
+    expect run_command("show status").exit_code == 0
+    expect read_file("show/turns.json")
+      == `{"show":{"walls":["north:400x250","south:300x200"],"painters":["Ann","Bob"],"rounds":2,`
+        + `"gap":10,"standard_canvas":"50x40","first_deadline":"2030-05-01T13:00:00.000Z",`
+        + `"turn_time":3600},"answers":[`
+        + `{"wishes":[{"wall":0,"left":0,"right":400,"height":250}],"is_final":true},`
+        + `{"wishes":[{"wall":1,"left":0,"right":300,"height":200}],"is_final":true},`
+        + `{"wishes":[],"is_final":false},{"wishes":[],"is_final":false}],"outcomes":["waiting",`
+        + `{"used":{"rank":0,"place":{"wall":1,"left":0,"right":50,"height":40}}},`
+        + `"waiting","waiting"],"overdue_count":0,"entries":[{"painter":1,"revisions":[`
+        + `{"from_turn":2,"work":{"title":"Sky","canvas":"90x60",`
+        + `"wishes":[{"wall":0,"left":0,"right":400,"height":250}],"or_nearest":false}}]}],`
+        + `"extensions":[[0,"2030-05-01T14:30:00.000Z"]],"other_overdue":[1]}`
+        + "\n"
   })
 }
 
@@ -67,6 +96,24 @@ test "a show that init would refuse can't be made by editing the file" with scen
     write_file("show/turns.json", edited)
     expect run_command("show pass ann 1") == complaint(3, "the show in show is damaged: {reason}")
     expect read_file("show/turns.json") == edited
+  })
+}
+
+test "canvases that are closer than the gap can't be made by editing the file" with scenarios {
+  answer =
+    `{"wishes":[{"wall":0,"left":0,"right":600,"height":300}],"is_final":false,"canvas":"100x80"}`
+  at_noon(() => {
+    SavedShow {
+      answers: [answer, answer, no_answer],
+      outcomes: [
+        `{"used":{"rank":0,"place":{"wall":0,"left":0,"right":100,"height":80}}}`,
+        `{"used":{"rank":0,"place":{"wall":0,"left":105,"right":205,"height":80}}}`,
+        `"waiting"`,
+      ],
+    }.write()
+
+    expect run_command("show plan")
+      == complaint(3, "the show in show is damaged: its turns don't follow from its answers")
   })
 }
 

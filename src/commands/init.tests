@@ -4,6 +4,28 @@ import io
 import server/scenarios { main_host, power_loss, run_command }
 import ../main { at_noon, complaint, init, with_show }
 
+test "init prints the new show's status, and a second one leaves that show alone" with scenarios {
+  setup = "show init --wall north:600x300 --wall south:400x250 --painter Ann --painter Bob"
+    + " --painter Cy --gap 10 --standard-canvas 80x60 --first-deadline 2099-03-01T18:00:00+01:00"
+    + " --turn-time 24h"
+  at_noon(() => {
+    started = run_command("{setup} --rounds 1")
+    expect started.exit_code == 0 and started.stdout == """
+      Walls: north:600x300, south:400x250. Gap: 10. All in centimetres.
+      At its deadline, a turn gets its first wish that has room, or else the first free space.
+      Final wishes get no other space. A turn with no size gets the standard canvas, 80x60.
+
+      Round  Painter  Deadline                 State
+      1      Ann      2099-03-01 17:00:00 UTC  waiting for wishes
+      1      Bob      2099-03-02 17:00:00 UTC  waiting for wishes
+      1      Cy       2099-03-03 17:00:00 UTC  waiting for wishes
+
+      """
+    expect run_command("{setup} --rounds 2") == complaint(1, "show already has a show")
+    expect run_command("show status") == started
+  })
+}
+
 test "a bad setup starts nothing" with scenarios {
   at_noon(() => {
     expect run_command(init + " --painter ANN") == complaint(2, "the painter ANN is listed twice")

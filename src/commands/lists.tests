@@ -64,6 +64,23 @@ test "a work is replaced wholly, in its position" with scenarios {
   })
 }
 
+test "titles are matched by Unicode's default rules for case" with scenarios {
+  entries: List<Text> = [
+    `{"painter":1,"revisions":[{"from_turn":0,"work":{"title":"Maße","canvas":"120x90",`
+      + `"wishes":[{"wall":1,"left":0,"right":400,"height":250}],"or_nearest":true}}]}`,
+    `{"painter":1,"revisions":[{"from_turn":0,"work":{"title":"Işık","canvas":"50x40",`
+      + `"wishes":[{"wall":0,"left":0,"right":100,"height":300}],"or_nearest":false}}]}`,
+  ]
+  at_noon(() => {
+    SavedShow { answers: no_answers(3), entries }.write()
+    expect_reply(
+      "work Bob Masse 90x60 north",
+      "Masse, 90x60: not hung; wishes north:0-600\nIşık, 50x40: not hung; wishes north:0-100",
+    )
+    expect_refusal("withdraw Bob IŞIK", "Bob, IŞIK: there's no such work on the list")
+  })
+}
+
 test "a passed deadline is applied before a work is listed" with scenarios {
   at_noon(() => {
     SavedShow {

@@ -3,7 +3,8 @@ import file_details
 import io
 import unix { FileControl }
 import server/scenarios { main_host, run_command, start_command, wait }
-import ../main { at_noon, init, noon, set_clock, with_show }
+import ../main { at_noon, expect_reply, init, noon, set_clock, with_show }
+import ./saved_show { SavedShow, harbour_entry, no_answer }
 
 test "watch reports answers as they come, and applies each deadline itself" with scenarios {
   with_show(() => {
@@ -22,6 +23,64 @@ test "watch reports answers as they come, and applies each deadline itself" with
       Bob, round 2: hangs at north:60-110 (first free space, standard canvas)
 
       """
+  })
+}
+
+test "watch finishes a show whose deadlines have all passed, in turn order" with scenarios {
+  saved = SavedShow {
+    first_deadline: "2020-03-01T17:00:00.000Z",
+    answers: [
+      `{"wishes":[{"wall":0,"left":100,"right":300,"height":300}],"is_final":false,"canvas":"200x100"}`,
+      no_answer,
+      `{"wishes":[{"wall":0,"left":150,"right":250,"height":300}],"is_final":true,"canvas":"100x80"}`,
+      no_answer,
+      no_answer,
+      `{"wishes":[],"is_final":true}`,
+    ],
+    outcomes: [
+      `{"used":{"rank":0,"place":{"wall":0,"left":100,"right":300,"height":100}}}`,
+      `{"used":{"rank":0,"place":{"wall":1,"left":0,"right":120,"height":90},"entry":0}}`,
+      `"waiting"`,
+      `"waiting"`,
+      `"waiting"`,
+      `{"used":null}`,
+    ],
+    entries: [harbour_entry.replace(`"from_turn":0`, `"from_turn":1`)],
+  }
+
+  at_noon(() => {
+    saved.write()
+    expect_reply(
+      "watch",
+      """
+        Ann, round 1: hangs at north:100-300 (wish 1)
+        Bob, round 1: hangs at south:0-120 (wish 1): Harbour
+        Cy, round 1: no room by the deadline
+        Cy, round 2: hangs at north:0-80 (first free space, standard canvas)
+        Bob, round 2: no work to hang by the deadline
+        Ann, round 2: passed
+        """,
+    )
+    expect_reply(
+      "plan",
+      """
+        Final hanging plan, in centimetres from each wall's left end.
+
+        north, 600x300
+             0-80  80x60    Cy, round 2
+          100-300  200x100  Ann, round 1
+          310-600  free
+
+        south, 400x250
+            0-120  120x90  Bob, round 1: Harbour
+          130-400  free
+
+        Not hung
+          Cy, round 1: no room by the deadline
+          Bob, round 2: no work to hang by the deadline
+          Ann, round 2: passed
+        """,
+    )
   })
 }
 
