@@ -1,5 +1,5 @@
 import ./work { Title }
-import ./samples { hour, north, sample_show, sample_work, south }
+import ./samples { ann, bob, hour, north, sample_show, sample_work, south }
 
 // An answer with a canvas that's 100 wide.
 fn wishing(take wishes: List<Stretch>) -> Answer {
@@ -147,9 +147,6 @@ test "a turn that waits for an earlier one holds up later ones in its own right"
   draft.answer(0, Answer { ..draft.answers[0], canvas: Canvas { width: 150, height: 80 } })
   expect draft.at(1) == "south 0-100" and draft.at(2) == "south 110-210"
 }
-
-const ann = 0
-const bob = 1
 
 fn Draft.put(edit self, painter: Size, take work: Work) {
   @change_list(painter, :put(work), hour(0))

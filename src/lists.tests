@@ -1,8 +1,5 @@
-import ./samples { north, sample_show, sample_work, south }
+import ./samples { ann, bob, north, sample_show, sample_work, south }
 import ./work { Title }
-
-const ann = 0
-const bob = 1
 
 fn put(take title: Title) -> Edit { :put(sample_work(title, [north(0, 400)])) }
 

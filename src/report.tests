@@ -1,11 +1,7 @@
 import time
-import ./samples { hour, north, sample_show, sample_work, south }
+import ./samples { ann, bob, cy, hour, north, sample_show, sample_work, south }
 import ./space { Canvas }
 import ./work { Work }
-
-const ann = 0
-const bob = 1
-const cy = 2
 
 // Ann fills the south wall in her first turn.
 fn draft_with_works() -> Draft {

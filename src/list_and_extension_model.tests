@@ -4,11 +4,10 @@
 import ./deadlines { Deadline }
 import ./draft { Answer, Draft }
 import ./lists { Edit }
-import ./model {
-  Gap, Height, Length, Turn, Wish, small_show, turn_count, wall_heights, wall_length,
-}
 import ./report
-import ./samples { hour }
+import ./samples {
+  Gap, Height, Length, SmallWish, Turn, hour, small_heights, small_length, small_show, turn_count,
+}
 import ./space { Canvas, Stretch }
 import ./work { Title, Work }
 
@@ -26,7 +25,7 @@ data Listing {
   title: TitleNumber,
   width: Length,
   height: Height,
-  wishes: (Wish, Wish?),
+  wishes: (SmallWish, SmallWish?),
   or_nearest: Bool,
 }
 
@@ -50,7 +49,7 @@ fn Listing.work(self) -> Work {
 fn place_text(place: Stretch) -> Text { "{wall_names[place.wall]}:{place.left}-{place.right}" }
 
 fn whole(wall: Size) -> Stretch {
-  Stretch { wall, left: 0, right: wall_length, height: wall_heights[wall] }
+  Stretch { wall, left: 0, right: small_length, height: small_heights[wall] }
 }
 
 // What a turn hung, and the list that it had.
@@ -74,7 +73,7 @@ fn Model.free(self, turn: Size, canvas: Canvas, within: Stretch) -> List<Stretch
   for left in within.left..=within.right - canvas.width {
     place = Stretch { wall: within.wall, left, right: left + canvas.width, height: canvas.height }
     is_taken = @used[..turn].any(used => used?.place is some(other) and @are_close(place, other))
-    if not is_taken and canvas.height <= wall_heights[within.wall] { places.push(place) }
+    if not is_taken and canvas.height <= small_heights[within.wall] { places.push(place) }
   }
 
   places
@@ -267,7 +266,7 @@ fn extend_both(edit draft: Draft, edit model: Model, turn: Size, delay: Delay, h
   expect is_accepted
 }
 
-// The reasons to refuse an answer that aren't about the list are left to model.tests.
+// The reasons to refuse an answer that aren't about the list are left to answer_model.tests.
 fn answer_both(edit draft: Draft, edit model: Model, turn: Size, answer: Answer, hours: Int) {
   list = model.lists[painters[turn]]
   must_stay_on_list = model.used[turn] is none
@@ -287,7 +286,7 @@ fn answer_both(edit draft: Draft, edit model: Model, turn: Size, answer: Answer,
 // The first turns may start with final wishes, so that many finish early.
 test "turns take the works that the model does" (
   gap: Gap,
-  promises: [Wish?; 2],
+  promises: [SmallWish?; 2],
   delays: [(Turn, Delay); 3],
   listings: [Listing; 6],
   steps: List<Step>,

@@ -2,64 +2,32 @@
 // order, a centimetre at a time. The printed plan is checked in the same way.
 import ./draft { Answer, Draft }
 import ./report
-import ./samples { hour }
-import ./show { Show, Wall }
+import ./samples {
+  Gap, Height, Length, SmallWish, Turn, hour, small_heights, small_length, small_show, turn_count,
+}
 import ./space { Canvas, Stretch }
 
-pub const turn_count = 6
-pub const wall_length = 12
-pub const wall_heights = [3, 2]
-
-pub type Turn = Int where 0 <= it < turn_count
-type WallNumber = Int where 0 <= it <= 1
-pub type Gap = Int where 0 <= it <= 2
-type Left = Int where 0 <= it < wall_length
-pub type Length = Int where 1 <= it <= 6
-pub type Height = Int where 1 <= it <= 3
-
-pub data Wish { wall: WallNumber, left: Left, length: Length }
-
 type Step =
-  | wish(turn: Turn, first: Wish, second: Wish?, is_final: Bool)
+  | wish(turn: Turn, first: SmallWish, second: SmallWish?, is_final: Bool)
   | measure(turn: Turn, width: Length, height: Height)
   | pass(turn: Turn)
   | wait
 
-pub fn small_show(gap: Gap) -> Show {
-  Show {
-    walls: [
-      Wall { name: "a", length: wall_length, height: wall_heights[0] },
-      Wall { name: "b", length: wall_length, height: wall_heights[1] },
-    ],
-    painters: ["Ann", "Bob", "Cy"],
-    rounds: 2,
-    gap,
-    standard_canvas: Canvas { width: 2, height: 2 },
-    first_deadline: hour(1),
-    turn_time: 1h,
-  }
-}
-
-pub fn Wish.stretch(self) -> Stretch {
-  right = min(@left + @length, wall_length)
-  Stretch { wall: @wall, left: @left, right, height: wall_heights[@wall] }
-}
-
 // Returns each turn's wall, left edge and right edge.
 fn strict_plan(answers: [Answer], gap: Int) -> List<(Int, Int, Int)?> {
-  var is_covered = [[false; wall_length]; 2], plan = List<(Int, Int, Int)?>()
+  var is_covered = [[false; small_length]; 2], plan = List<(Int, Int, Int)?>()
   for answer in answers {
     width: Int = answer.canvas?.width else 2
     height: Int = answer.canvas?.height else 2
     var choices: List<(Int, Int, Int)> =
       answer.wishes.map(w => (Int(w.wall), Int(w.left), Int(w.right)))
-    if not answer.is_final { choices.extend([(0, 0, wall_length), (1, 0, wall_length)]) }
+    if not answer.is_final { choices.extend([(0, 0, small_length), (1, 0, small_length)]) }
 
     var free = List<(Int, Int, Int)>()
     for (wall, from, to) in choices {
       for left in from..=to - width {
-        around = is_covered[wall][max(left - gap, 0)..min(left + width + gap, wall_length)]
-        if height <= wall_heights[wall] and not around.has(true) {
+        around = is_covered[wall][max(left - gap, 0)..min(left + width + gap, small_length)]
+        if height <= small_heights[wall] and not around.has(true) {
           free.push((wall, left, left + width))
         }
       }
@@ -79,7 +47,7 @@ fn first_slip(was: Answer, next: Answer) -> Stretch? {
 
   canvas = try next.canvas
   for wish in next.wishes {
-    if wish.left + canvas.width > wish.right or canvas.height > wall_heights[wish.wall] {
+    if wish.left + canvas.width > wish.right or canvas.height > small_heights[wish.wall] {
       return wish
     }
   }
@@ -102,14 +70,14 @@ const turn_names = [
 // Returns the lines that the plan should have for a wall, with single spaces between words.
 fn wall_lines(draft: Draft, wall: Int) -> List<Text> {
   gap = draft.show.gap
-  var is_free = [true; wall_length], starting_at = List<Text>.filled(wall_length, "")
+  var is_free = [true; small_length], starting_at = List<Text>.filled(small_length, "")
   for turn, outcome in draft.outcomes {
     :used(some(spot)) = outcome else continue
     if spot.place.wall != wall { continue }
     canvas = draft.answers[turn].canvas else Canvas { width: 2, height: 2 }
     (left, right) = (spot.place.left, spot.place.left + canvas.width)
     starting_at[left] = "{left}-{right} {canvas.width}x{canvas.height} {turn_names[turn]}"
-    for cm in max(left - gap, 0)..min(right + gap, wall_length) { is_free[cm] = false }
+    for cm in max(left - gap, 0)..min(right + gap, small_length) { is_free[cm] = false }
   }
 
   var at = 0
@@ -154,7 +122,11 @@ fn expect_printed_plan(draft: Draft) {
 }
 
 // Every turn starts with final wishes or none, so that many finish early.
-test "the plan is that of strict turn order" (gap: Gap, promises: [Wish?; 6], steps: List<Step>) {
+test "the plan is that of strict turn order" (
+  gap: Gap,
+  promises: [SmallWish?; 6],
+  steps: List<Step>,
+) {
   var draft = Draft.new(small_show(gap)), hours = 0
   var accepted = List.filled(turn_count, Answer {})
   for turn, promise in promises {
@@ -204,10 +176,10 @@ test "the plan is that of strict turn order" (gap: Gap, promises: [Wish?; 6], st
 // pairs.
 test "an early turn beside a waiting one gets its strict place" {
   gap: Gap = each(0..=2)
-  for first_left in 0..wall_length {
-    for second_left in 0..wall_length {
-      promise = Wish { wall: 0, left: first_left, length: 3 }.stretch()
-      beside = Wish { wall: 0, left: second_left, length: 4 }.stretch()
+  for first_left in 0..small_length {
+    for second_left in 0..small_length {
+      promise = SmallWish { wall: 0, left: first_left, length: 3 }.stretch()
+      beside = SmallWish { wall: 0, left: second_left, length: 4 }.stretch()
       var answers = List.filled(turn_count, Answer {})
       answers[0] = Answer { wishes: [promise], is_final: true }
       answers[1] = Answer { wishes: [beside], canvas: Canvas { width: 2, height: 1 } }
