@@ -1,5 +1,5 @@
 // The choosing itself: each turn's answer, and what became of it.
-part proofs/draft
+part draft/theorems, draft/change_rules, draft/rules, draft/lemmas
 
 import json { Json }
 import ./deadlines { Deadline, Extensions, Overdue }
@@ -63,292 +63,6 @@ pub type Draft {
   claim every method { shortens_no_deadline(old self, self) }
 
 pub fn Draft.deadline(self, turn: Size) -> Moment { deadlines.deadline(@show, @extensions, turn) }
-
-pub spec fn shortens_no_deadline(was: Draft, now: Draft) -> Bool {
-  every turn in 0..was.answers.size { was.deadline(turn) <= now.deadline(turn) }
-}
-
-spec fn is_on_wall(stretch: Stretch, show: Show) -> Bool {
-  stretch.wall < show.walls.size
-    and stretch.left < stretch.right <= show.walls[stretch.wall].length
-    and stretch.height <= show.walls[stretch.wall].height
-}
-
-// A wish goes from floor to ceiling.
-spec fn is_part_of_wall(wish: Stretch, show: Show) -> Bool {
-  is_on_wall(wish, show) and wish.height == show.walls[wish.wall].height
-}
-
-pub spec fn keeps_final_wishes(was: Draft, now: Draft) -> Bool {
-  every turn, answer in was.answers {
-    if answer.is_final {
-      now.answers[turn].is_final
-        and (now.answers[turn].wishes == answer.wishes or now.answers[turn].wishes.size == 0)
-    }
-  }
-}
-
-// If a turn has a size, or had one, each wish that has just become final has a place for that
-// canvas on an empty wall.
-pub spec fn new_final_wishes_have_room(was: Draft, now: Draft) -> Bool {
-  every turn, answer in now.answers {
-    if answer.is_final
-        and not was.answers[turn].is_final
-        and (answer.canvas else was.answers[turn].canvas) is some(canvas) {
-      every wish in answer.wishes {
-        is_on_wall(wish, now.show) and any left: Cm { space.fits(canvas, wish, left, [], 0) }
-      }
-    }
-  }
-}
-
-// A turn that had no answer only comes to have a size alone if its painter has nothing left to
-// hang.
-pub spec fn sizes_strand_no_work(was: Draft, now: Draft) -> Bool {
-  every turn, answer in now.answers {
-    if was.answers[turn].is_blank() and not answer.is_blank() {
-      answer.wishes.size > 0 or answer.is_final or now.all_works_hang(now.show.painter_of(turn))
-    }
-  }
-}
-
-// Some turn has hung each work that's now on the painter's list.
-spec fn Draft.all_works_hang(self, painter: Size) -> Bool {
-  every at, entry in @entries {
-    if entry.painter == painter and entry.work() is not none {
-      any outcome in @outcomes { outcome.entry() == at }
-    }
-  }
-}
-
-pub spec fn keeps_used_turns(was: Draft, now: Draft) -> Bool {
-  now.show == was.show and every turn, outcome in was.outcomes {
-    outcome is :waiting
-      or (now.outcomes[turn] == outcome and now.answers[turn] == was.answers[turn])
-  }
-}
-
-// A turn with no answer of its own still sees the list that it did. The exception is one that was
-// waiting and isn't overdue, which may instead see the list as it now stands.
-pub spec fn keeps_used_lists(was: Draft, now: Draft) -> Bool {
-  was.outcomes.size == now.outcomes.size and every turn, answer in now.answers {
-    if answer.is_blank() and not lists.look_the_same(was.entries, now.entries, turn) {
-      was.outcomes[turn] is :waiting
-        and not now.overdue.has(turn)
-        and every entry in now.entries { entry.is_current_in(turn) }
-    }
-  }
-}
-
-// A list is never revised for a turn that might yet use it, without that turn seeing the revision.
-// Nor is a work revised once it hangs.
-spec fn sees_latest_lists(answers: [Answer], entries: [Entry], outcomes: [Outcome]) -> Bool {
-  answers.size == outcomes.size and every turn, outcome in outcomes {
-    (if outcome is :waiting and not answers[turn].is_final {
-      every entry in entries { entry.is_current_in(turn) }
-    })
-      and if outcome is :used(some(spot)) and spot.entry is some(at) {
-        at < entries.size and entries[at].is_current_in(turn)
-      }
-  }
-}
-
-spec fn is_own_choice(found: Spot?, answer: Answer, entries: [Entry], turn: Size) -> Bool {
-  match found {
-    some(spot) => if spot.entry is some(at) {
-      at < entries.size
-        and entries[at].work_in(turn) is some(work)
-        and (work.or_nearest or spot.rank < work.wishes.size)
-    } else {
-      answer.canvas is not none and spot.rank < answer.wishes.size
-    }
-    none => answer.is_final and answer.wishes.size == 0
-  }
-}
-
-spec fn gives_no_early_fallback(
-  answers: [Answer],
-  entries: [Entry],
-  outcomes: [Outcome],
-  overdue: Overdue,
-) -> Bool {
-  answers.size == outcomes.size and every turn, outcome in outcomes {
-    if outcome is :used(found) and not overdue.has(turn) {
-      is_own_choice(found, answers[turn], entries, turn)
-    }
-  }
-}
-
-// Each overdue turn is used. If it had no answer of its own, it comes before every turn that a
-// change to a list could reach.
-spec fn overdue_turns_are_over(answers: [Answer], outcomes: [Outcome], overdue: Overdue) -> Bool {
-  answers.size == outcomes.size and every turn, outcome in outcomes {
-    if overdue.has(turn) {
-      outcome is not :waiting and every earlier in 0..turn {
-        if answers[turn].is_blank() and outcomes[earlier] is :waiting { answers[earlier].is_final }
-      }
-    }
-  }
-}
-
-// An extension is later than the deadline that it replaces. And no turn is due before an earlier
-// one that it might have to wait for, so each can get its fallback on time and in strict order.
-spec fn can_keep_deadlines(
-  show: Show,
-  answers: [Answer],
-  outcomes: [Outcome],
-  extensions: Extensions,
-) -> Bool {
-  answers.size == outcomes.size and every turn: Size {
-    if extensions.get(turn) is some(deadline) {
-      turn < outcomes.size and show.deadline(turn) < deadline and every later in 0..outcomes.size {
-        not would_hold_up(show, answers, outcomes, extensions, turn, deadline, later)
-      }
-    }
-  }
-}
-
-// If `turn` had until `deadline`, then `later` might have to wait for it past its own.
-spec fn would_hold_up(
-  show: Show,
-  answers: [Answer],
-  outcomes: [Outcome],
-  extensions: Extensions,
-  turn: Size,
-  deadline: Moment,
-  later: Size,
-) -> Bool {
-  turn < later < outcomes.size == answers.size
-    and outcomes[turn] is :waiting
-    and outcomes[later] is :waiting
-    and deadlines.deadline(show, extensions, later) < deadline
-    and not never_waits_for(answers[later], answers[turn], show.gap)
-}
-
-// The later turn's wishes are final, and clear of everywhere that the earlier one could go.
-spec fn never_waits_for(later: Answer, earlier: Answer, gap: Cm) -> Bool {
-  later.is_final and every wish in later.wishes { stays_clear(earlier, wish, gap) }
-}
-
-spec fn hung_in(outcomes: [Outcome]) -> [Stretch] {
-  outcomes.filter_map(outcome => if outcome is :used(some(spot)) { some(spot.place) } else { none })
-}
-
-spec fn entries_in(outcomes: [Outcome]) -> [Size] {
-  outcomes.filter_map(outcome => if outcome is :used(some(spot)) { spot.entry } else { none })
-}
-
-// The turn has no answer of its own, and its painter's list isn't empty.
-spec fn is_list_turn(show: Show, answer: Answer, entries: [Entry], turn: Size) -> Bool {
-  answer.wishes.size == 0
-    and not answer.is_final
-    and answer.canvas is none
-    and any entry in entries {
-      entry.painter == show.painter_of(turn) and entry.work_in(turn) is not none
-    }
-}
-
-// What a turn gets in strict order, after the outcomes of the turns before it. It doesn't depend on
-// the time: a deadline only decides when to stop waiting for a different answer.
-spec fn is_strict_result(
-  found: Spot?,
-  show: Show,
-  answer: Answer,
-  entries: [Entry],
-  turn: Size,
-  earlier: [Outcome],
-) -> Bool {
-  if is_list_turn(show, answer, entries, turn) {
-    lists.is_strict_result(found, show, entries, turn, entries_in(earlier), hung_in(earlier))
-  } else {
-    follows_answer(found, show, answer, hung_in(earlier))
-  }
-}
-
-spec fn follows_answer(found: Spot?, show: Show, answer: Answer, taken: [Stretch]) -> Bool {
-  canvas = answer.canvas else show.standard_canvas
-  choices = if answer.is_final { answer.wishes } else { answer.wishes + show.whole_walls() }
-  space.is_best(found, canvas, choices, taken, show.gap) and found?.entry is none
-}
-
-spec fn follows_turn_order(
-  show: Show,
-  answers: [Answer],
-  entries: [Entry],
-  outcomes: [Outcome],
-) -> Bool {
-  answers.size == outcomes.size and every turn, outcome in outcomes {
-    if outcome is :used(found) {
-      is_strict_result(found, show, answers[turn], entries, turn, outcomes[..turn])
-    }
-  }
-}
-
-// Each canvas that was hung early is clear of everywhere that a waiting turn before it could go.
-spec fn early_turns_are_safe(answers: [Answer], outcomes: [Outcome], gap: Cm) -> Bool {
-  answers.size == outcomes.size and every turn, outcome in outcomes {
-    every earlier in 0..turn {
-      if outcome is :used(some(spot)) and outcomes[earlier] is :waiting {
-        stays_clear(answers[earlier], spot.place, gap)
-      }
-    }
-  }
-}
-
-spec fn stays_clear(answer: Answer, place: Stretch, gap: Cm) -> Bool {
-  answer.is_final and every wish in answer.wishes { space.are_apart(wish, place, gap) }
-}
-
-// The turn is waiting, although it's overdue or could have its own choice, and no earlier turn
-// could interfere.
-spec fn is_ready(
-  show: Show,
-  answers: [Answer],
-  entries: [Entry],
-  outcomes: [Outcome],
-  overdue: Overdue,
-  turn: Int,
-) -> Bool {
-  0 <= turn < answers.size == outcomes.size and outcomes[turn] is :waiting and any found: Spot? {
-    is_strict_result(found, show, answers[turn], entries, turn, outcomes[..turn])
-      and (overdue.has(turn) or is_own_choice(found, answers[turn], entries, turn))
-      and every earlier in 0..turn {
-        if found is some(spot) and outcomes[earlier] is :waiting {
-          stays_clear(answers[earlier], spot.place, show.gap)
-        }
-      }
-  }
-}
-
-// The turn is overdue and still waiting, although there's no earlier turn that it could wait for.
-spec fn is_left_overdue(
-  show: Show,
-  answers: [Answer],
-  outcomes: [Outcome],
-  overdue: Overdue,
-  turn: Size,
-) -> Bool {
-  turn < answers.size == outcomes.size
-    and overdue.has(turn)
-    and outcomes[turn] is :waiting
-    and every earlier in 0..turn {
-      if outcomes[earlier] is :waiting {
-        never_waits_for(answers[turn], answers[earlier], show.gap)
-      }
-    }
-}
-
-spec fn has_gone_as_far_as_it_can(
-  show: Show,
-  answers: [Answer],
-  entries: [Entry],
-  outcomes: [Outcome],
-  overdue: Overdue,
-) -> Bool {
-  every turn in 0..outcomes.size {
-    not is_ready(show, answers, entries, outcomes, overdue, turn)
-  }
-}
 
 pub fn Draft.new(take show: Show) -> Draft {
   proved require show.is_sound()
@@ -640,22 +354,6 @@ fn advance(
   }
 }
 
-// Each turn whose deadline has come is known to be overdue.
-pub spec fn Draft.is_caught_up(self, now: Moment) -> Bool {
-  every turn in 0..@answers.size { @overdue.has(turn) or now < @deadline(turn) }
-}
-
-// A turn becomes overdue when its deadline comes, and in no other way.
-pub spec fn counts_overdue_turns(was: Draft, next: Draft, now: Moment) -> Bool {
-  every turn in 0..next.answers.size {
-    next.overdue.has(turn) == (was.overdue.has(turn) or next.deadline(turn) <= now)
-  }
-}
-
-spec fn have_same_overdue_turns(a: Draft, b: Draft) -> Bool {
-  every turn in 0..a.answers.size { a.overdue.has(turn) == b.overdue.has(turn) }
-}
-
 // Gives the fallback to each turn whose deadline has come. A clock that goes back reopens nothing.
 pub fn Draft.catch_up(edit self, now: Moment) {
   claim @answers == old @answers
@@ -784,20 +482,6 @@ pub spec fn Refusal.is_true(self, draft: Draft, turn: Size, answer: Answer) -> B
 spec fn is_too_small(wish: Stretch, canvas: Canvas, show: Show) -> Bool {
   wish.right - wish.left < canvas.width
     or (show.walls.get(wish.wall) is some(wall) and wall.height < canvas.height)
-}
-
-// The turn is still waiting, and its deadline hasn't come. Nor has an earlier deadline come that
-// could let it be used on the complete answer, or the list, that its painter left before.
-pub spec fn Draft.is_open(self, turn: Size, now: Moment) -> Bool {
-  turn < @outcomes.size
-    and @outcomes[turn] is :waiting
-    and now < @deadline(turn)
-    and (not (is_complete(@answers[turn]) or is_list_turn(@show, @answers[turn], @entries, turn))
-      or @is_caught_up(now))
-}
-
-spec fn is_complete(answer: Answer) -> Bool {
-  if answer.wishes.size == 0 { answer.is_final } else { answer.canvas is not none }
 }
 
 // Final wishes can be given up altogether, but not changed.
@@ -969,23 +653,6 @@ pub spec fn ExtensionRefusal.is_true(self, draft: Draft, turn: Size, deadline: M
   }
 }
 
-// The turn had time left, and is still waiting. It now has this deadline, which is no earlier than
-// its last. No other turn's has moved.
-pub spec fn is_extended(
-  was: Draft,
-  next: Draft,
-  turn: Size,
-  deadline: Moment,
-  now: Moment,
-) -> Bool {
-  turn < next.outcomes.size
-    and next.outcomes[turn] is :waiting
-    and now < was.deadline(turn) <= deadline
-    and every other in 0..next.outcomes.size {
-      next.deadline(other) == if other == turn { deadline } else { was.deadline(other) }
-    }
-}
-
 // Gives a turn a later deadline. The deadlines are applied first, and stay applied even if it's
 // refused.
 pub fn Draft.extend(edit self, turn: Size, deadline: Deadline, now: Moment) {
@@ -1010,89 +677,4 @@ pub fn Draft.extend(edit self, turn: Size, deadline: Deadline, now: Moment) {
   }
 
   if deadline > @deadline(turn) { @extensions[turn] = deadline }
-}
-
-// A waiting turn gets no fallback before its deadline, whether that was extended or not.
-pub proof fn fallback_waits_for_deadline(was: Draft, next: Draft, now: Moment, turn: Size) {
-  require next.show == was.show and counts_overdue_turns(was, next, now)
-  require turn < was.outcomes.size and was.outcomes[turn] is :waiting and now < next.deadline(turn)
-  claim if next.outcomes[turn] is :used(found) {
-    is_own_choice(found, next.answers[turn], next.entries, turn)
-  }
-}
-
-// No extension leaves a turn waiting past its own deadline.
-pub proof fn nobody_waits_past_deadline(was: Draft, next: Draft, now: Moment, turn: Size) {
-  require counts_overdue_turns(was, next, now)
-  require turn < next.outcomes.size and next.deadline(turn) <= now
-  claim next.outcomes[turn] is :used(_)
-}
-
-// No two canvases overlap, or come closer than the gap.
-pub proof fn canvases_keep_their_distance(draft: Draft, first: Size, second: Size) {
-  require first < second < draft.outcomes.size
-  claim if draft.outcomes[first] is :used(some(a)) and draft.outcomes[second] is :used(some(b)) {
-    a.place.wall != b.place.wall
-      or max(a.place.left, b.place.left) - min(a.place.right, b.place.right) >= draft.show.gap
-  }
-}
-
-// A canvas is wholly on its wall, and has the size that its painter gave. If their wishes were
-// final, it's inside one of them.
-pub proof fn canvases_hang_where_they_may(draft: Draft, turn: Size, spot: Spot) {
-  require turn < draft.outcomes.size and draft.outcomes[turn] == :used(some(spot))
-  claim is_on_wall(spot.place, draft.show)
-  claim if draft.answers[turn].canvas is some(canvas) {
-    spot.place.right - spot.place.left == canvas.width and spot.place.height == canvas.height
-  }
-
-  claim if draft.answers[turn].is_final {
-    any wish in draft.answers[turn].wishes {
-      wish.wall == spot.place.wall
-        and wish.left <= spot.place.left
-        and spot.place.right <= wish.right
-    }
-  }
-}
-
-// A work that hangs is on its own painter's list, and hasn't been withdrawn. It has the size that
-// the list gives it.
-pub proof fn works_hang_as_listed(draft: Draft, turn: Size, spot: Spot, at: Size) {
-  require turn < draft.outcomes.size and draft.outcomes[turn] == :used(some(spot))
-  require spot.entry == at
-  claim at < draft.entries.size and draft.entries[at].painter == draft.show.painter_of(turn)
-  claim draft.entries[at].work() is some(work)
-    and spot.place.right - spot.place.left == work.canvas.width
-    and spot.place.height == work.canvas.height
-}
-
-// No two of a painter's turns hang the same title.
-pub proof fn works_hang_once(draft: Draft, first: Size, second: Size) {
-  require first < second < draft.outcomes.size
-  require draft.show.painter_of(first) == draft.show.painter_of(second)
-  claim if draft.work_of(first) is some(a) and draft.work_of(second) is some(b) {
-    not is_same_name(a.title, b.title)
-  }
-}
-
-// A turn that uses the list hangs one of its works or nothing, and so never the standard canvas.
-// Any other turn leaves the list alone.
-pub proof fn only_list_turns_hang_works(draft: Draft, turn: Size, spot: Spot) {
-  require turn < draft.outcomes.size and draft.outcomes[turn] == :used(some(spot))
-  claim (spot.entry is not none)
-    == is_list_turn(draft.show, draft.answers[turn], draft.entries, turn)
-}
-
-// The turns depend only on the accepted answers, the lists that they saw and which deadlines have
-// come, and not on when the answers came or on which turns finished early. A finished plan depends
-// on the answers and the lists alone.
-pub proof fn timing_never_matters(a: Draft, b: Draft) {
-  require a.show == b.show and a.answers == b.answers and a.entries == b.entries
-  require have_same_overdue_turns(a, b)
-    or (not a.outcomes.has(:waiting) and not b.outcomes.has(:waiting))
-  claim a.outcomes == b.outcomes
-
-  same_start(
-    a.show, a.answers, a.entries, a.outcomes, b.outcomes, a.overdue, b.overdue, a.outcomes.size,
-  )
 }

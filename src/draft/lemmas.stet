@@ -1,4 +1,4 @@
-// The lemmas that draft.stet's claims rest on.
+// The lemmas that the draft's claims rest on.
 part of draft
 
 // Using a turn late changes nothing for the turns after it that were used early.
