@@ -1,5 +1,11 @@
 // The choosing itself: each turn's answer, and what became of it.
-part draft/theorems, draft/change_rules, draft/rules, draft/lemmas
+part draft/saved
+part draft/waiting
+part draft/advancing
+part draft/theorems
+part draft/change_rules
+part draft/rules
+part draft/lemmas
 
 import json { Json }
 import ./deadlines { Deadline, Extensions, Overdue }
@@ -75,77 +81,6 @@ pub fn Draft.new(take show: Show) -> Draft {
   }
 }
 
-// A draft as it's kept in the folder.
-pub data Saved {
-  show: Show,
-  answers: List<Answer>,
-  outcomes: List<Outcome>,
-  overdue_count: Size,
-  entries: List<Entry> = [],
-  extensions: Extensions = Map(),
-  other_overdue: Set<Size> = Set(),
-}
-
-// An earlier version refuses a field that it doesn't know, so the last three are left out while
-// they're empty.
-pub Saved is Json {
-  is_saved = true
-  omits_defaults = true
-}
-
-pub fn Draft.saved(self) -> Saved {
-  Saved {
-    show: @show,
-    answers: @answers,
-    outcomes: @outcomes,
-    overdue_count: @overdue.count,
-    entries: @entries,
-    extensions: @extensions,
-    other_overdue: @overdue.others,
-  }
-}
-
-// Works the outcomes out again from the answers and the lists, and returns none unless they're the
-// saved ones.
-pub fn Draft.restore(saved: Saved) -> Draft? {
-  proved require saved.show.is_sound()
-  claim if result is some(draft) { draft.saved() == saved }
-
-  // Whatever can be saved is restored.
-  claim every draft: Draft {
-    if draft.saved() == saved { result == draft }
-  }
-
-  Saved { show, answers, outcomes, overdue_count, entries, extensions, other_overdue } = saved
-  if answers.size != show.turn_count() or overdue_count > answers.size { return none }
-  if not answers.all(answer => answer.wishes.all(wish => show.has_stretch(wish))) { return none }
-  if not lists.check(show, entries) { return none }
-
-  overdue = Overdue { count: overdue_count, others: other_overdue }
-  var derived = List.filled(answers.size, Outcome.waiting)
-  advance(show, answers, entries, edit derived, overdue)
-  prove every draft: Draft {
-    if draft.saved() == saved { draft.outcomes == derived }
-  } by {
-    same_start(
-      show, answers, entries, draft.outcomes, derived, draft.overdue, overdue, derived.size,
-    )
-  }
-
-  prove every draft: Draft {
-    if draft.saved() == saved { overdue_turns_are_over(answers, outcomes, overdue) }
-  }
-
-  prove every draft: Draft {
-    if draft.saved() == saved { can_keep_deadlines(show, answers, outcomes, extensions) }
-  }
-
-  if derived != outcomes or not has_no_stale_list(answers, entries, outcomes) { return none }
-  if not has_no_open_overdue_turn(answers, outcomes, overdue) { return none }
-  if not has_no_bad_extension(show, answers, outcomes, extensions) { return none }
-  Draft { show, answers, outcomes, entries, extensions, overdue }
-}
-
 // Returns the first turn that's waiting and could still go anywhere, or else the number of turns.
 // It holds up every later canvas, so each turn that has used a list comes before it.
 fn first_open_turn(answers: [Answer], outcomes: [Outcome]) -> Size {
@@ -156,49 +91,6 @@ fn first_open_turn(answers: [Answer], outcomes: [Outcome]) -> Size {
   }
 
   outcomes.size
-}
-
-fn has_no_stale_list(answers: [Answer], entries: [Entry], outcomes: [Outcome]) -> Bool {
-  require answers.size == outcomes.size
-  claim result == sees_latest_lists(answers, entries, outcomes)
-
-  open = first_open_turn(answers, outcomes)
-  if open < outcomes.size and not entries.all(entry => entry.is_current_in(open)) { return false }
-  for turn, outcome in outcomes {
-    at = outcome.entry() else continue
-    if at >= entries.size or not entries[at].is_current_in(turn) { return false }
-  }
-
-  true
-}
-
-fn has_no_open_overdue_turn(answers: [Answer], outcomes: [Outcome], overdue: Overdue) -> Bool {
-  require answers.size == outcomes.size
-  claim result == overdue_turns_are_over(answers, outcomes, overdue)
-
-  open = first_open_turn(answers, outcomes)
-  not any turn, outcome in outcomes {
-    overdue.has(turn) and (outcome is :waiting or (turn > open and answers[turn].is_blank()))
-  }
-}
-
-fn has_no_bad_extension(
-  show: Show,
-  answers: [Answer],
-  outcomes: [Outcome],
-  extensions: Extensions,
-) -> Bool {
-  require answers.size == outcomes.size
-  claim result == can_keep_deadlines(show, answers, outcomes, extensions)
-
-  for turn, deadline in extensions {
-    if turn >= outcomes.size or deadline <= show.deadline(turn) { return false }
-    if first_held_up(show, answers, outcomes, extensions, turn, deadline) is not none {
-      return false
-    }
-  }
-
-  true
 }
 
 // Returns the first turn that might have to wait past its own deadline, if `turn` had this one.
@@ -248,132 +140,8 @@ pub fn Draft.turn_that_hung(self, entry: Size) -> Size? {
   @outcomes.find_where(outcome => outcome.entry() == entry)
 }
 
-// Whether the list that a waiting turn would use has a work that doesn't hang.
-fn Draft.has_work_to_hang(self, turn: Size) -> Bool {
-  require turn < @answers.size
-  claim if @outcomes[turn] is :waiting and @answers[turn].is_blank() {
-    result == not @all_works_hang(@show.painter_of(turn))
-  }
-
-  lists.has_unhung(@show, @entries, turn, @outcomes[..turn].filter_map(outcome => outcome.entry()))
-}
-
-fn choose(show: Show, answer: Answer, taken: [Stretch]) -> Spot? {
-  claim follows_answer(result, show, answer, taken)
-
-  choices = if answer.is_final { answer.wishes } else { answer.wishes + show.whole_walls() }
-  space.best_spot(answer.canvas else show.standard_canvas, choices, taken, show.gap)
-}
-
-// Whether the painter asked for exactly this, so that it needs no fallback.
-fn is_as_wished(found: Spot?, answer: Answer, entries: [Entry], turn: Size) -> Bool {
-  spot = found else return answer.is_pass()
-  at = spot.entry else return answer.canvas is not none and spot.rank < answer.wishes.size
-  entries[at].work_in(turn) is some(work) and (work.or_nearest or spot.rank < work.wishes.size)
-}
-
-// Whether a turn that has this answer, and is still waiting, might yet need the place or the gap
-// around it. Until its wishes are final, it might go anywhere.
-fn Answer.may_need(self, place: Stretch, gap: Cm) -> Bool {
-  not @is_final or @wishes.any(wish => not space.are_apart(wish, place, gap))
-}
-
 fn Answer.may_wait_for(self, earlier: Answer, gap: Cm) -> Bool {
   not @is_final or @wishes.any(wish => earlier.may_need(wish, gap))
-}
-
-// Whether the turn is sure to get `found`, whatever the waiting turns before it do. They can only
-// take space away, so the best spot stays the best unless they can touch that very spot.
-fn is_certain(found: Spot?, turn: Size, answers: [Answer], outcomes: [Outcome], gap: Cm) -> Bool {
-  require turn <= answers.size == outcomes.size
-
-  spot = found else return true
-  not any earlier in 0..turn {
-    outcomes[earlier] is :waiting and answers[earlier].may_need(spot.place, gap)
-  }
-}
-
-// Uses every turn that can be used, given which are overdue. One pass is enough, since no turn
-// waits for a later one.
-fn advance(
-  show: Show,
-  answers: [Answer],
-  entries: [Entry],
-  edit outcomes: List<Outcome>,
-  overdue: Overdue,
-) {
-  require answers.size == outcomes.size
-  proved require lists.are_sound(show, entries)
-  proved require follows_turn_order(show, answers, entries, outcomes)
-  proved require early_turns_are_safe(answers, outcomes, show.gap)
-  proved require gives_no_early_fallback(answers, entries, outcomes, overdue)
-  claim follows_turn_order(show, answers, entries, outcomes)
-  claim early_turns_are_safe(answers, outcomes, show.gap)
-  claim gives_no_early_fallback(answers, entries, outcomes, overdue)
-  claim has_gone_as_far_as_it_can(show, answers, entries, outcomes, overdue)
-  claim every turn in 0..outcomes.size {
-    not is_left_overdue(show, answers, outcomes, overdue, turn)
-  }
-
-  claim every turn, outcome in old outcomes { outcome is :waiting or outcomes[turn] == outcome }
-  claim if sees_latest_lists(answers, entries, old outcomes) {
-    sees_latest_lists(answers, entries, outcomes)
-  }
-
-  var taken = List<Stretch>(), hung = List<Size>()
-  for turn, answer in answers {
-    invariant taken == hung_in(outcomes[..turn]) and hung == entries_in(outcomes[..turn])
-
-    // Each turn that's used, early or not, keeps its strict result as this pass uses others.
-    invariant follows_turn_order(show, answers, entries, outcomes)
-    invariant early_turns_are_safe(answers, outcomes, show.gap)
-    invariant every earlier in 0..turn {
-      not is_ready(show, answers, entries, outcomes, overdue, earlier)
-    }
-
-    invariant every earlier in 0..turn {
-      not is_left_overdue(show, answers, outcomes, overdue, earlier)
-    }
-
-    if outcomes[turn] is :waiting {
-      found = if uses_list(show, answer, entries, turn) {
-        lists.choose(show, entries, turn, hung, taken)
-      } else {
-        choose(show, answer, taken)
-      }
-
-      is_due = overdue.has(turn) or is_as_wished(found, answer, entries, turn)
-      if is_due and is_certain(found, turn, answers, outcomes, show.gap) {
-        proof using_keeps_turn_order(show, answers, entries, outcomes, turn, found)
-        outcomes[turn] = :used(found)
-      }
-    }
-
-    if outcomes[turn].place() is some(place) { taken.push(place) }
-    if outcomes[turn].entry() is some(at) { hung.push(at) }
-  }
-}
-
-// Gives the fallback to each turn whose deadline has come. A clock that goes back reopens nothing.
-pub fn Draft.catch_up(edit self, now: Moment) {
-  claim @answers == old @answers
-    and @entries == old @entries
-    and identical(@extensions, old @extensions)
-  claim counts_overdue_turns(old self, self, now)
-  claim if have_same_overdue_turns(old self, self) { @outcomes == old @outcomes } by {
-    timing_never_matters(old self, self)
-  }
-
-  claim every turn in 0..@answers.size {
-    if (old self).is_open(turn, now) { @is_open(turn, now) }
-  }
-
-  spec was = self
-  @overdue = @overdue.at(now, @show, @extensions)
-  advance(@show, @answers, @entries, edit @outcomes, @overdue)
-  proof overdue_turns_get_used(was, @outcomes, @overdue, now, @outcomes.size)
-  prove overdue_turns_are_over(@answers, @outcomes, @overdue)
-  prove can_keep_deadlines(@show, @answers, @outcomes, @extensions)
 }
 
 // Returns the soonest deadline of a waiting turn, or none once the plan is final.
@@ -384,63 +152,6 @@ pub fn Draft.next_deadline(self) -> Moment? {
   }
 
   waiting.min()
-}
-
-pub table HoldUp | words: Str {
-  wishes         | "wishes"
-  canvas         | "a canvas size"
-  room           | "a wish or a size that has room"
-  work           | "a work that has room"
-  another_work   | "another work or a pass; all listed works hang"
-  earlier_turn   | "an earlier turn"
-}
-
-// Says why a waiting turn can't be used yet.
-pub fn Draft.hold_up(self, turn: Size) -> HoldUp {
-  require turn < @answers.size and @outcomes[turn] is :waiting
-  spec earlier = @outcomes[..turn]
-  claim if is_list_turn(@show, @answers[turn], @entries, turn) {
-    if lists.some_work_can_hang(@show, @entries, turn, entries_in(earlier), hung_in(earlier)) {
-      result is :earlier_turn and earlier.has(:waiting)
-    } else if @all_works_hang(@show.painter_of(turn)) {
-      result is :another_work
-    } else {
-      result is :work
-    }
-  } else {
-    match result {
-      :wishes => @answers[turn].wishes.size == 0
-      :canvas => @answers[turn].canvas is none
-      :room => @answers[turn].canvas is some(canvas)
-        and space.is_best(none, canvas, @answers[turn].wishes, hung_in(earlier), @show.gap)
-      :work | :another_work => false
-      :earlier_turn => earlier.has(:waiting)
-        and @answers[turn].canvas is some(canvas)
-        and not space.is_best(none, canvas, @answers[turn].wishes, hung_in(earlier), @show.gap)
-    }
-  }
-
-  // Nobody is told to wait for room, or for an earlier turn, with nothing left to hang.
-  claim if result is :room | :work | :earlier_turn {
-    @answers[turn].canvas is not none or not @all_works_hang(@show.painter_of(turn))
-  }
-
-  answer = @answers[turn]
-  is_from_list = @uses_list(turn)
-  if not is_from_list and answer.wishes.is_empty() { return :wishes }
-  if not is_from_list and answer.canvas is none { return :canvas }
-
-  taken = @outcomes[..turn].filter_map(outcome => outcome.place())
-  found = if is_from_list {
-    hung = @outcomes[..turn].filter_map(outcome => outcome.entry())
-    if not lists.has_unhung(@show, @entries, turn, hung) { return :another_work }
-    lists.choose(@show, @entries, turn, hung, taken)
-  } else {
-    choose(@show, answer, taken)
-  }
-
-  if is_as_wished(found, answer, @entries, turn) { return :earlier_turn }
-  if is_from_list { :work } else { :room }
 }
 
 pub type Refusal =

@@ -1,0 +1,69 @@
+// Why a turn is still waiting.
+part of draft
+
+pub table HoldUp | words: Str {
+  wishes         | "wishes"
+  canvas         | "a canvas size"
+  room           | "a wish or a size that has room"
+  work           | "a work that has room"
+  another_work   | "another work or a pass; all listed works hang"
+  earlier_turn   | "an earlier turn"
+}
+
+// Says why a waiting turn can't be used yet.
+pub fn Draft.hold_up(self, turn: Size) -> HoldUp {
+  require turn < @answers.size and @outcomes[turn] is :waiting
+  spec earlier = @outcomes[..turn]
+  claim if is_list_turn(@show, @answers[turn], @entries, turn) {
+    if lists.some_work_can_hang(@show, @entries, turn, entries_in(earlier), hung_in(earlier)) {
+      result is :earlier_turn and earlier.has(:waiting)
+    } else if @all_works_hang(@show.painter_of(turn)) {
+      result is :another_work
+    } else {
+      result is :work
+    }
+  } else {
+    match result {
+      :wishes => @answers[turn].wishes.size == 0
+      :canvas => @answers[turn].canvas is none
+      :room => @answers[turn].canvas is some(canvas)
+        and space.is_best(none, canvas, @answers[turn].wishes, hung_in(earlier), @show.gap)
+      :work | :another_work => false
+      :earlier_turn => earlier.has(:waiting)
+        and @answers[turn].canvas is some(canvas)
+        and not space.is_best(none, canvas, @answers[turn].wishes, hung_in(earlier), @show.gap)
+    }
+  }
+
+  // Nobody is told to wait for room, or for an earlier turn, with nothing left to hang.
+  claim if result is :room | :work | :earlier_turn {
+    @answers[turn].canvas is not none or not @all_works_hang(@show.painter_of(turn))
+  }
+
+  answer = @answers[turn]
+  is_from_list = @uses_list(turn)
+  if not is_from_list and answer.wishes.is_empty() { return :wishes }
+  if not is_from_list and answer.canvas is none { return :canvas }
+
+  taken = @outcomes[..turn].filter_map(outcome => outcome.place())
+  found = if is_from_list {
+    hung = @outcomes[..turn].filter_map(outcome => outcome.entry())
+    if not lists.has_unhung(@show, @entries, turn, hung) { return :another_work }
+    lists.choose(@show, @entries, turn, hung, taken)
+  } else {
+    choose(@show, answer, taken)
+  }
+
+  if is_as_wished(found, answer, @entries, turn) { return :earlier_turn }
+  if is_from_list { :work } else { :room }
+}
+
+// Whether the list that a waiting turn would use has a work that doesn't hang.
+fn Draft.has_work_to_hang(self, turn: Size) -> Bool {
+  require turn < @answers.size
+  claim if @outcomes[turn] is :waiting and @answers[turn].is_blank() {
+    result == not @all_works_hang(@show.painter_of(turn))
+  }
+
+  lists.has_unhung(@show, @entries, turn, @outcomes[..turn].filter_map(outcome => outcome.entry()))
+}
