@@ -158,10 +158,12 @@ test "a turn takes the first work that can hang, and skipped works stay for late
   var draft = Draft.new(sample_show())
   draft.put(bob, sample_work("Harbour", [north(0, 200)]))
   draft.put(bob, sample_work("Dunes", [south(0, 300)]))
-  expect draft.hold_up(1) is :earlier_turn
+  expect draft.wait_reason(1) is :earlier_turn
 
   draft.answer(0, wishing([north(0, 400)]))
-  expect draft.at(1) == "south 0-100" and draft.title(1) == "Dunes" and draft.hold_up(4) is :work
+  expect draft.at(1) == "south 0-100"
+    and draft.title(1) == "Dunes"
+    and draft.wait_reason(4) is :work
 
   draft.catch_up(hour(5) - 1us)
   expect draft.at(4) == "waiting"
@@ -173,7 +175,7 @@ test "a turn's own answer comes before the list, even if it's only a size" {
   var draft = Draft.new(sample_show())
   draft.answer(0, Answer { canvas: Canvas { width: 30, height: 30 } })
   draft.put(ann, sample_work("Dunes", [south(0, 300)]))
-  expect draft.hold_up(0) is :wishes
+  expect draft.wait_reason(0) is :wishes
 
   draft.catch_up(hour(6))
   expect draft.at(0) == "north 0-30" and draft.title(0) == "" and draft.title(5) == "Dunes"
@@ -191,7 +193,7 @@ test "a turn that uses the list may settle early, and holds up later ones until 
   draft.put(bob, sample_work("Harbour", [north(209, 400)]))
   draft.put(bob, sample_work("Dunes", [north(210, 400)]))
   draft.answer(2, wishing([south(0, 300)]))
-  expect draft.hold_up(1) is :earlier_turn and draft.at(2) == "waiting"
+  expect draft.wait_reason(1) is :earlier_turn and draft.at(2) == "waiting"
 
   draft.change_list(bob, :withdraw("Harbour"), hour(0))
   expect draft.at(0) == "waiting"

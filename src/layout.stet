@@ -63,16 +63,16 @@ pub fn rows(draft: Draft, wall: Size) -> List<Row> {
   }
 
   gap = draft.show.gap
-  hung = hung_on(draft, wall)
+  canvases = canvases_on(draft, wall)
   var rows = List<Row>(), free_from = 0
-  for at, (turn, place) in hung {
-    invariant free_from == if at == 0 { 0 } else { hung[at - 1].1.right + gap }
+  for at, (turn, place) in canvases {
+    invariant free_from == if at == 0 { 0 } else { canvases[at - 1].1.right + gap }
     invariant every row in rows { row.left() < row.right() <= free_from - gap }
     invariant every row in rows {
       if row is :hung(t, p) { hangs_on(draft, wall, t, p) }
     }
 
-    invariant every (t, p) in hung[..at] { rows.has(:hung(t, p)) }
+    invariant every (t, p) in canvases[..at] { rows.has(:hung(t, p)) }
 
     invariant every left: Cm {
       every right: Cm {
@@ -93,7 +93,7 @@ pub fn rows(draft: Draft, wall: Size) -> List<Row> {
 }
 
 // Returns the wall's canvases from left to right, each with its turn.
-fn hung_on(draft: Draft, wall: Size) -> List<(Size, Stretch)> {
+fn canvases_on(draft: Draft, wall: Size) -> List<(Size, Stretch)> {
   require wall < draft.show.walls.size
   claim every (turn, place) in result {
     hangs_on(draft, wall, turn, place) and place.left < place.right <= draft.show.walls[wall].length
@@ -107,27 +107,27 @@ fn hung_on(draft: Draft, wall: Size) -> List<(Size, Stretch)> {
     every first in 0..second { result[first].1.right + draft.show.gap <= place.left }
   }
 
-  var hung = List<(Size, Stretch)>()
+  var canvases = List<(Size, Stretch)>()
   for turn, outcome in draft.outcomes {
-    invariant every (t, place) in hung {
+    invariant every (t, place) in canvases {
       t < turn
         and hangs_on(draft, wall, t, place)
         and place.left < place.right <= draft.show.walls[wall].length
     }
 
-    invariant every second, (_, place) in hung {
-      every first in 0..second { space.are_apart(hung[first].1, place, draft.show.gap) }
+    invariant every second, (_, place) in canvases {
+      every first in 0..second { space.are_apart(canvases[first].1, place, draft.show.gap) }
     }
 
     invariant every t in 0..turn {
       if draft.outcomes[t] is :used(some(spot)) and spot.place.wall == wall {
-        hung.has((t, spot.place))
+        canvases.has((t, spot.place))
       }
     }
 
-    if outcome.place() is some(place) and place.wall == wall { hung.push((turn, place)) }
+    if outcome.place() is some(place) and place.wall == wall { canvases.push((turn, place)) }
   }
 
-  hung.sort_by(((_, place)) => place.left)
-  hung
+  canvases.sort_by(((_, place)) => place.left)
+  canvases
 }

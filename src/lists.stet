@@ -46,7 +46,7 @@ pub spec fn are_sound(show: Show, entries: [Entry]) -> Bool {
   }
 }
 
-pub fn check(show: Show, entries: [Entry]) -> Bool {
+pub fn check_are_sound(show: Show, entries: [Entry]) -> Bool {
   claim result == are_sound(show, entries)
 
   var seen = Set<(Size, Text)>()

@@ -63,7 +63,7 @@ pub fn deadline_line(draft: Draft, turn: Size, local: Zone) -> Text {
 
 fn waiting_state(draft: Draft, turn: Size) -> Text {
   answer = draft.answers[turn]
-  var state = "waiting for {draft.hold_up(turn).words}"
+  var state = "waiting for {draft.wait_reason(turn).words}"
   if answer.canvas is some(canvas) { state.add("; canvas {canvas}") }
   if not answer.wishes.is_empty() {
     state.add(if answer.is_final { "; final wishes " } else { "; wishes " })

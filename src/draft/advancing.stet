@@ -52,7 +52,7 @@ fn advance(
 
   var taken = List<Stretch>(), hung = List<Size>()
   for turn, answer in answers {
-    invariant taken == hung_in(outcomes[..turn]) and hung == entries_in(outcomes[..turn])
+    invariant taken == taken_places(outcomes[..turn]) and hung == hung_entries(outcomes[..turn])
 
     // Each turn that's used, early or not, keeps its strict result as this pass uses others.
     invariant follows_turn_order(show, answers, entries, outcomes)

@@ -52,17 +52,17 @@ proof fn result_survives(
 
   claim is_strict_result(got, show, answer, entries, turn, next)
 
-  prove every place in hung_in(earlier) { hung_in(next).has(place) }
+  prove every place in taken_places(earlier) { taken_places(next).has(place) }
   if is_list_turn(show, answer, entries, turn) {
     lists.result_stands(
       got,
       show,
       entries,
       turn,
-      entries_in(earlier),
-      hung_in(earlier),
-      entries_in(next),
-      hung_in(next),
+      hung_entries(earlier),
+      taken_places(earlier),
+      hung_entries(next),
+      taken_places(next),
     )
   }
 }
@@ -98,8 +98,8 @@ proof fn revising_keeps_turn_order(draft: Draft, entries: [Entry]) {
         draft.entries,
         entries,
         turn,
-        entries_in(earlier),
-        hung_in(earlier),
+        hung_entries(earlier),
+        taken_places(earlier),
       )
     }
   }

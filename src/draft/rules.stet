@@ -13,11 +13,12 @@ spec fn is_part_of_wall(wish: Stretch, show: Show) -> Bool {
   is_on_wall(wish, show) and wish.height == show.walls[wish.wall].height
 }
 
-spec fn hung_in(outcomes: [Outcome]) -> [Stretch] {
+// Throughout the program, `taken` means places on the walls, and `hung` means entries of the lists.
+spec fn taken_places(outcomes: [Outcome]) -> [Stretch] {
   outcomes.filter_map(outcome => if outcome is :used(some(spot)) { some(spot.place) } else { none })
 }
 
-spec fn entries_in(outcomes: [Outcome]) -> [Size] {
+spec fn hung_entries(outcomes: [Outcome]) -> [Size] {
   outcomes.filter_map(outcome => if outcome is :used(some(spot)) { spot.entry } else { none })
 }
 
@@ -51,9 +52,9 @@ spec fn is_strict_result(
   earlier: [Outcome],
 ) -> Bool {
   if is_list_turn(show, answer, entries, turn) {
-    lists.is_strict_result(found, show, entries, turn, entries_in(earlier), hung_in(earlier))
+    lists.is_strict_result(found, show, entries, turn, hung_entries(earlier), taken_places(earlier))
   } else {
-    follows_answer(found, show, answer, hung_in(earlier))
+    follows_answer(found, show, answer, taken_places(earlier))
   }
 }
 

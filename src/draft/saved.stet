@@ -45,7 +45,7 @@ pub fn Draft.restore(saved: Saved) -> Draft? {
   Saved { show, answers, outcomes, overdue_count, entries, extensions, other_overdue } = saved
   if answers.size != show.turn_count() or overdue_count > answers.size { return none }
   if not answers.all(answer => answer.wishes.all(wish => show.has_stretch(wish))) { return none }
-  if not lists.check(show, entries) { return none }
+  if not lists.check_are_sound(show, entries) { return none }
 
   overdue = Overdue { count: overdue_count, others: other_overdue }
   var derived = List.filled(answers.size, Outcome.waiting)
@@ -66,13 +66,14 @@ pub fn Draft.restore(saved: Saved) -> Draft? {
     if draft.saved() == saved { can_keep_deadlines(show, answers, outcomes, extensions) }
   }
 
-  if derived != outcomes or not has_no_stale_list(answers, entries, outcomes) { return none }
-  if not has_no_open_overdue_turn(answers, outcomes, overdue) { return none }
-  if not has_no_bad_extension(show, answers, outcomes, extensions) { return none }
+  if derived != outcomes or not check_sees_latest_lists(answers, entries, outcomes) { return none }
+  if not check_overdue_turns_are_over(answers, outcomes, overdue) { return none }
+  if not check_can_keep_deadlines(show, answers, outcomes, extensions) { return none }
   Draft { show, answers, outcomes, entries, extensions, overdue }
 }
 
-fn has_no_stale_list(answers: [Answer], entries: [Entry], outcomes: [Outcome]) -> Bool {
+// Each check is the code for the rule that it's named after.
+fn check_sees_latest_lists(answers: [Answer], entries: [Entry], outcomes: [Outcome]) -> Bool {
   require answers.size == outcomes.size
   claim result == sees_latest_lists(answers, entries, outcomes)
 
@@ -86,7 +87,7 @@ fn has_no_stale_list(answers: [Answer], entries: [Entry], outcomes: [Outcome]) -
   true
 }
 
-fn has_no_open_overdue_turn(answers: [Answer], outcomes: [Outcome], overdue: Overdue) -> Bool {
+fn check_overdue_turns_are_over(answers: [Answer], outcomes: [Outcome], overdue: Overdue) -> Bool {
   require answers.size == outcomes.size
   claim result == overdue_turns_are_over(answers, outcomes, overdue)
 
@@ -96,7 +97,7 @@ fn has_no_open_overdue_turn(answers: [Answer], outcomes: [Outcome], overdue: Ove
   }
 }
 
-fn has_no_bad_extension(
+fn check_can_keep_deadlines(
   show: Show,
   answers: [Answer],
   outcomes: [Outcome],

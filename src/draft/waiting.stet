@@ -1,21 +1,27 @@
 // Why a turn is still waiting.
 part of draft
 
-pub table HoldUp | words: Str {
-  wishes         | "wishes"
-  canvas         | "a canvas size"
-  room           | "a wish or a size that has room"
-  work           | "a work that has room"
-  another_work   | "another work or a pass; all listed works hang"
-  earlier_turn   | "an earlier turn"
+pub table WaitReason | words: Str {
+  wishes             | "wishes"
+  canvas             | "a canvas size"
+  room               | "a wish or a size that has room"
+  work               | "a work that has room"
+  another_work       | "another work or a pass; all listed works hang"
+  earlier_turn       | "an earlier turn"
 }
 
 // Says why a waiting turn can't be used yet.
-pub fn Draft.hold_up(self, turn: Size) -> HoldUp {
+pub fn Draft.wait_reason(self, turn: Size) -> WaitReason {
   require turn < @answers.size and @outcomes[turn] is :waiting
   spec earlier = @outcomes[..turn]
   claim if is_list_turn(@show, @answers[turn], @entries, turn) {
-    if lists.some_work_can_hang(@show, @entries, turn, entries_in(earlier), hung_in(earlier)) {
+    if lists.some_work_can_hang(
+      @show,
+      @entries,
+      turn,
+      hung_entries(earlier),
+      taken_places(earlier),
+    ) {
       result is :earlier_turn and earlier.has(:waiting)
     } else if @all_works_hang(@show.painter_of(turn)) {
       result is :another_work
@@ -27,11 +33,11 @@ pub fn Draft.hold_up(self, turn: Size) -> HoldUp {
       :wishes => @answers[turn].wishes.size == 0
       :canvas => @answers[turn].canvas is none
       :room => @answers[turn].canvas is some(canvas)
-        and space.is_best(none, canvas, @answers[turn].wishes, hung_in(earlier), @show.gap)
+        and space.is_best(none, canvas, @answers[turn].wishes, taken_places(earlier), @show.gap)
       :work | :another_work => false
       :earlier_turn => earlier.has(:waiting)
         and @answers[turn].canvas is some(canvas)
-        and not space.is_best(none, canvas, @answers[turn].wishes, hung_in(earlier), @show.gap)
+        and not space.is_best(none, canvas, @answers[turn].wishes, taken_places(earlier), @show.gap)
     }
   }
 
