@@ -9,7 +9,7 @@ pub type Deadline = Moment where it.ms() <= time.max_millis, "can't be after the
 pub type Extensions = Map<Size, Deadline>
 
 pub fn deadline(show: Show, extensions: Extensions, turn: Size) -> Moment {
-  extensions.get(turn) else show.deadline(turn)
+  extensions.get(turn) else show.original_deadline(turn)
 }
 
 // The turns that have been seen to reach their deadline: the first `count`, and any `others` whose

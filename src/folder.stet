@@ -30,7 +30,9 @@ pub fn create(path: Path, take show: Show) -> Draft {
   }
 
   claim if succeeds {
-    every turn in 0..result.answers.size { result.deadline(turn) == result.show.deadline(turn) }
+    every turn in 0..result.answers.size {
+      result.deadline(turn) == result.show.original_deadline(turn)
+    }
   }
 
   file = LockedFile.of(io.Folder.open_or_create(path))
@@ -189,7 +191,7 @@ fn decode(bytes: [u8]) -> Draft {
   }
 
   saved = json.decode_saved<Saved>(bytes) catch e { fail Problem.damaged("{e}") }
-  if saved.show.flaw() is some(reason) { fail Problem.damaged(reason) }
+  if saved.show.why_unsound() is some(reason) { fail Problem.damaged(reason) }
   Draft.restore(saved) else fail Problem.damaged("its turns don't follow from its answers")
 }
 

@@ -31,7 +31,7 @@ test "a show with odd names, times and lengths is read back as it was" {
     turn_time: each(0s, 1us, 1us * ((1 << 60) - 1)),
   }
 
-  expect show.mistake(Clock.now()) is none
+  expect show.why_cannot_start(Clock.now()) is none
   started = create("show", show)
   expect visit("show").saved() == started.saved()
 }

@@ -124,7 +124,7 @@ type BadSetup { reason: Text }
 fn start_show(path: Path, take setup: Setup) -> draft.Draft {
   Setup { walls, painters, rounds, gap, standard_canvas, first_deadline, turn_time } = take setup
   show = Show { walls, painters, rounds, gap, standard_canvas, first_deadline, turn_time }
-  if show.mistake(Clock.now()) is some(reason) { fail BadSetup { reason } }
+  if show.why_cannot_start(Clock.now()) is some(reason) { fail BadSetup { reason } }
   folder.create(path, show)
 }
 

@@ -122,7 +122,7 @@ pub proof fn nobody_goes_twice(show: Show, turn: Size) {
 }
 
 // The deadline that the turn starts with, before any extension.
-pub fn Show.deadline(self, turn: Size) -> Moment { @first_deadline + @turn_time * turn }
+pub fn Show.original_deadline(self, turn: Size) -> Moment { @first_deadline + @turn_time * turn }
 
 pub fn Show.whole_wall(self, wall: Size) -> Stretch {
   require wall < @walls.size
@@ -174,8 +174,10 @@ pub spec fn Show.has_distinct_names(self) -> Bool {
 
 // This could be false, since a time that's too far off is clamped to the end of its range.
 pub spec fn Show.has_even_deadlines(self) -> Bool {
-  @deadline(0) == @first_deadline and every turn: Size {
-    if 0 < turn < @painters.size * @rounds { @deadline(turn) - @deadline(turn - 1) == @turn_time }
+  @original_deadline(0) == @first_deadline and every turn: Size {
+    if 0 < turn < @painters.size * @rounds {
+      @original_deadline(turn) - @original_deadline(turn - 1) == @turn_time
+    }
   }
 }
 
@@ -183,24 +185,24 @@ pub spec fn Show.has_even_deadlines(self) -> Bool {
 pub spec fn Show.is_sound(self) -> Bool {
   @has_distinct_names()
     and @can_hold(@standard_canvas)
-    and every turn in 0..@turn_count() { @deadline(turn).ms() <= time.max_millis }
+    and every turn in 0..@turn_count() { @original_deadline(turn).ms() <= time.max_millis }
 }
 
 // Returns the reason, if a show shouldn't start like this.
-pub fn Show.mistake(self, now: Moment) -> Text? {
+pub fn Show.why_cannot_start(self, now: Moment) -> Text? {
   claim if result is none { @has_distinct_names() and @has_even_deadlines() }
   claim (result is none)
     == (@has_distinct_names() and @can_hold(@standard_canvas) and every turn in 0..@turn_count() {
-      now < @deadline(turn) and @deadline(turn).ms() <= time.max_millis
+      now < @original_deadline(turn) and @original_deadline(turn).ms() <= time.max_millis
     })
 
-  if @flaw() is some(reason) { return reason }
+  if @why_unsound() is some(reason) { return reason }
   if @first_deadline <= now { return "the first deadline has already passed" }
   none
 }
 
 // Returns the reason, if a show could never be run.
-pub fn Show.flaw(self) -> Text? {
+pub fn Show.why_unsound(self) -> Text? {
   claim (result is none) == @is_sound()
 
   if repeated(@painters) is some(name) { return "the painter {name} is listed twice" }
@@ -209,7 +211,7 @@ pub fn Show.flaw(self) -> Text? {
   }
 
   if not @can_hold(@standard_canvas) { return "the standard canvas doesn't fit on any wall" }
-  if @deadline(@turn_count() - 1).ms() > time.max_millis {
+  if @original_deadline(@turn_count() - 1).ms() > time.max_millis {
     return "the last deadline is after the year 9999"
   }
 

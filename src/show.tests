@@ -18,15 +18,16 @@ expect not is_name(each("", " Ann", "-Ann", "a:b", "a\nb"))
 
 test "mistakes in a setup are named" {
   show = sample_show()
-  expect show.mistake(hour(0)) is none
-  expect show.mistake(hour(1)) == "the first deadline has already passed"
-  expect Show { ..show, painters: ["Ann", "ann"] }.mistake(hour(0))
+  expect show.why_cannot_start(hour(0)) is none
+  expect show.why_cannot_start(hour(1)) == "the first deadline has already passed"
+  expect Show { ..show, painters: ["Ann", "ann"] }.why_cannot_start(hour(0))
     == "the painter ann is listed twice"
-  expect Show { ..show, walls: show.walls + show.walls }.mistake(hour(0))
+  expect Show { ..show, walls: show.walls + show.walls }.why_cannot_start(hour(0))
     == "the wall north is listed twice"
-  expect Show { ..show, standard_canvas: Canvas { width: 1, height: 251 } }.mistake(hour(0))
-    == "the standard canvas doesn't fit on any wall"
-  expect Show { ..show, turn_time: 1h * 100_000_000 }.mistake(hour(0))
+  expect Show { ..show, standard_canvas: Canvas { width: 1, height: 251 } }.why_cannot_start(
+    hour(0)
+  ) == "the standard canvas doesn't fit on any wall"
+  expect Show { ..show, turn_time: 1h * 100_000_000 }.why_cannot_start(hour(0))
     == "the last deadline is after the year 9999"
 }
 

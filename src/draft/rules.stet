@@ -158,9 +158,11 @@ spec fn can_keep_deadlines(
 ) -> Bool {
   answers.size == outcomes.size and every turn: Size {
     if extensions.get(turn) is some(deadline) {
-      turn < outcomes.size and show.deadline(turn) < deadline and every later in 0..outcomes.size {
-        not would_hold_up(show, answers, outcomes, extensions, turn, deadline, later)
-      }
+      turn < outcomes.size
+        and show.original_deadline(turn) < deadline
+        and every later in 0..outcomes.size {
+          not would_hold_up(show, answers, outcomes, extensions, turn, deadline, later)
+        }
     }
   }
 }

@@ -107,7 +107,7 @@ fn check_can_keep_deadlines(
   claim result == can_keep_deadlines(show, answers, outcomes, extensions)
 
   for turn, deadline in extensions {
-    if turn >= outcomes.size or deadline <= show.deadline(turn) { return false }
+    if turn >= outcomes.size or deadline <= show.original_deadline(turn) { return false }
     if first_held_up(show, answers, outcomes, extensions, turn, deadline) is not none {
       return false
     }
