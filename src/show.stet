@@ -121,7 +121,7 @@ pub proof fn nobody_goes_twice(show: Show, turn: Size) {
   claim show.turn_of(show.painter_of(turn), show.round_of(turn)) == turn
 }
 
-// The deadline that the turn starts with, before any extension.
+// The deadline that the turn starts with, before any extension. Draft.deadline is the one in force.
 pub fn Show.original_deadline(self, turn: Size) -> Moment { @first_deadline + @turn_time * turn }
 
 pub fn Show.whole_wall(self, wall: Size) -> Stretch {
@@ -188,7 +188,7 @@ pub spec fn Show.is_sound(self) -> Bool {
     and every turn in 0..@turn_count() { @original_deadline(turn).ms() <= time.max_millis }
 }
 
-// Returns the reason, if a show shouldn't start like this.
+// Returns the reason, if the show is unsound or it's too late to start it. Only `init` asks this.
 pub fn Show.why_cannot_start(self, now: Moment) -> Text? {
   claim if result is none { @has_distinct_names() and @has_even_deadlines() }
   claim (result is none)
@@ -201,7 +201,7 @@ pub fn Show.why_cannot_start(self, now: Moment) -> Text? {
   none
 }
 
-// Returns the reason, if a show could never be run.
+// Returns the reason, if the show could never be run. This is also asked of each saved show.
 pub fn Show.why_unsound(self) -> Text? {
   claim (result is none) == @is_sound()
 

@@ -38,7 +38,8 @@ pub fn parse_pair(text: Str, separator: u8) -> (Cm, Cm)? {
   (try Cm.of(try first.parse_digits(10)), try Cm.of(try (try second).parse_digits(10)))
 }
 
-// Part of a wall, from floor to ceiling. `wall` is the wall's position in the show's list.
+// Part of a wall, from `left` to `right`. A wish or a whole wall has the wall's height, and a
+// canvas's outline has the canvas's. `wall` is the wall's position in the show's list.
 pub data Stretch { wall: Size, left: Cm, right: Cm, height: Cm }
 
 // Whether the canvas would fit if nothing else were on the wall.

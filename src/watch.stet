@@ -20,15 +20,22 @@ pub table Lost | words: Str {
 pub fn follow(path: Path) {
   // While the folder is open, no new one can be given its inode and pass for it.
   watched = io.Folder.open_to_read(path)
-  tasks.cancel_when(
-    () => print_turns(path, watched) catch trouble {
-      if tasks.is_canceled() or not leads_to(path, watched) { fail Lost.folder }
-      fail trouble
-    },
-    () => {
-      while leads_to(path, watched) and tasks.sleep(check_interval) is :woke {}
-    },
-  )
+
+  // Printing can be stuck waiting for the lock or for a reader, so the path is checked by a second
+  // task, which cancels those waits when it ends.
+  tasks.cancel_when(() => print_until_lost(path, watched), () => wait_until_lost(path, watched))
+}
+
+// Losing the folder causes other failures, such as a canceled wait, and is reported in their place.
+fn print_until_lost(path: Path, watched: io.Folder) {
+  print_turns(path, watched) catch trouble {
+    if tasks.is_canceled() or not leads_to(path, watched) { fail Lost.folder }
+    fail trouble
+  }
+}
+
+fn wait_until_lost(path: Path, watched: io.Folder) {
+  while leads_to(path, watched) and tasks.sleep(check_interval) is :woke {}
 }
 
 // A path that can't be looked up, such as a link to itself, leads nowhere.

@@ -2,6 +2,8 @@
 import ./show { Name, Show }
 import ./space { Canvas, Cm, Spot, Stretch }
 
+// A title follows the rules for a name, except that it may hold a colon. So it's checked as a name,
+// with a harmless dot standing in for each colon. The title itself keeps its colons.
 pub type Title = Text
   where Name.of(it.replace(":", ".")) is not none,
     "has to be a title with no control character, no dash first and no space at either end"

@@ -1,15 +1,17 @@
 // A draft's saved form, and the checks that it has to pass when it's read back.
 part of draft
 
-// A draft as it's kept in the folder.
+// A draft as it's kept in the folder. The file has the fields in this order, which is the one that
+// they were added in. That's why an Overdue is in two: the first version saved just its count, and
+// its others were only needed once turns could be extended.
 pub data Saved {
   show: Show,
   answers: List<Answer>,
   outcomes: List<Outcome>,
-  overdue_count: Size,
+  overdue_count: Size,  // Overdue.count
   entries: List<Entry> = [],
   extensions: Extensions = Map(),
-  other_overdue: Set<Size> = Set(),
+  other_overdue: Set<Size> = Set(),  // Overdue.others
 }
 
 // An earlier version refuses a field that it doesn't know, so the last three are left out while
