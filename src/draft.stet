@@ -1,6 +1,6 @@
 // The choosing itself: each turn's answer, and what became of it.
 part draft/rules, draft/change_rules                  // what has to be true
-part draft/advancing, draft/waiting                   // what each turn gets, or waits for
+part draft/choosing, draft/advancing, draft/waiting   // what each turn gets, or waits for
 part draft/answering, draft/listing, draft/extending  // the three kinds of request
 part draft/saved                                      // the form that's kept in the folder
 part draft/theorems, draft/lemmas                     // what follows from the rules

@@ -1,4 +1,4 @@
-// Working out what each turn gets, and using it as soon as that's certain.
+// Using each turn as soon as it's due, and what it gets is certain.
 part of draft
 
 // Gives the fallback to each turn whose deadline has come. A clock that goes back reopens nothing.
@@ -66,13 +66,9 @@ fn advance(
     }
 
     if outcomes[turn] is :waiting {
-      found = if uses_list(show, answer, entries, turn) {
-        lists.choose(show, entries, turn, hung, taken)
-      } else {
-        choose(show, answer, taken)
-      }
-
-      is_due = overdue.has(turn) or is_as_wished(found, answer, entries, turn)
+      chooser = Chooser(show, answer, entries, turn)
+      found = chooser.choose(hung, taken)
+      is_due = overdue.has(turn) or chooser.is_as_wished(found)
       if is_due and is_certain(found, turn, answers, outcomes, show.gap) {
         proof using_keeps_turn_order(show, answers, entries, outcomes, turn, found)
         outcomes[turn] = :used(found)
@@ -82,20 +78,6 @@ fn advance(
     if outcomes[turn].place() is some(place) { taken.push(place) }
     if outcomes[turn].entry() is some(at) { hung.push(at) }
   }
-}
-
-fn choose(show: Show, answer: Answer, taken: [Stretch]) -> Spot? {
-  claim follows_answer(result, show, answer, taken)
-
-  choices = if answer.is_final { answer.wishes } else { answer.wishes + show.whole_walls() }
-  space.best_spot(answer.canvas else show.standard_canvas, choices, taken, show.gap)
-}
-
-// Whether the painter asked for exactly this, so that it needs no fallback.
-fn is_as_wished(found: Spot?, answer: Answer, entries: [Entry], turn: Size) -> Bool {
-  spot = found else return answer.is_pass()
-  at = spot.entry else return answer.canvas is not none and spot.rank < answer.wishes.size
-  entries[at].work_in(turn) is some(work) and (work.or_nearest or spot.rank < work.wishes.size)
 }
 
 // Whether the turn is sure to get `found`, whatever the waiting turns before it do. They can only

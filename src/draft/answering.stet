@@ -99,7 +99,10 @@ fn Draft.refusal(self, turn: Size, answer: Answer) -> Refusal? {
     if too_small is some(wish) { return :wish_too_small(wish, canvas) }
   }
 
-  if answer.is_only_size() and @uses_list(turn) and @has_work_to_hang(turn) { return :uses_list }
+  if answer.is_only_size() and @uses_list(turn) and @has_work_to_hang(turn, @hung_before(turn)) {
+    return :uses_list
+  }
+
   none
 }
 

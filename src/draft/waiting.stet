@@ -46,30 +46,35 @@ pub fn Draft.wait_reason(self, turn: Size) -> WaitReason {
     @answers[turn].canvas is not none or not @all_works_hang(@show.painter_of(turn))
   }
 
-  answer = @answers[turn]
-  is_from_list = @uses_list(turn)
-  if not is_from_list and answer.wishes.is_empty() { return :wishes }
-  if not is_from_list and answer.canvas is none { return :canvas }
-
-  taken = @outcomes[..turn].filter_map(outcome => outcome.place())
-  found = if is_from_list {
-    hung = @outcomes[..turn].filter_map(outcome => outcome.entry())
-    if not lists.has_unhung(@show, @entries, turn, hung) { return :another_work }
-    lists.choose(@show, @entries, turn, hung, taken)
-  } else {
-    choose(@show, answer, taken)
+  chooser = Chooser(@show, @answers[turn], @entries, turn)
+  if chooser.uses_list {
+    hung = @hung_before(turn)
+    if not @has_work_to_hang(turn, hung) { return :another_work }
+    found = chooser.choose(hung, @taken_before(turn))
+    return if chooser.is_as_wished(found) { :earlier_turn } else { :work }
   }
 
-  if is_as_wished(found, answer, @entries, turn) { return :earlier_turn }
-  if is_from_list { :work } else { :room }
+  if chooser.answer.wishes.is_empty() { return :wishes }
+  if chooser.answer.canvas is none { return :canvas }
+  found = chooser.choose([], @taken_before(turn))
+  if chooser.is_as_wished(found) { :earlier_turn } else { :room }
+}
+
+fn Draft.taken_before(self, turn: Size) -> List<Stretch> {
+  @outcomes[..turn].filter_map(outcome => outcome.place())
+}
+
+fn Draft.hung_before(self, turn: Size) -> List<Size> {
+  @outcomes[..turn].filter_map(outcome => outcome.entry())
 }
 
 // Whether the list that a waiting turn would use has a work that doesn't hang.
-fn Draft.has_work_to_hang(self, turn: Size) -> Bool {
+fn Draft.has_work_to_hang(self, turn: Size, hung: [Size]) -> Bool {
   require turn < @answers.size
+  proved require hung == hung_entries(@outcomes[..turn])
   claim if @outcomes[turn] is :waiting and @answers[turn].is_blank() {
     result == not @all_works_hang(@show.painter_of(turn))
   }
 
-  lists.has_unhung(@show, @entries, turn, @outcomes[..turn].filter_map(outcome => outcome.entry()))
+  lists.has_unhung(@show, @entries, turn, hung)
 }
