@@ -4,7 +4,7 @@ import io
 import json
 import ./draft { Draft, Saved }
 import ./locked { LockedFile }
-import ./request { Refused, Submission, recorded_across_deadlines }
+import ./request { Refusal, Request, recorded_across_deadlines }
 import ./show { Show }
 
 pub type Problem = no_show | show_exists | damaged(Text)
@@ -44,7 +44,7 @@ pub fn create(path: Path, take show: Show) -> Draft {
 
 // Advances the turns as far as they can go, and submits the request if there is one. What it
 // returns is already safe on the disk, and so is any fallback that a refusal speaks of.
-pub fn visit(path: Path, request: Submission? = none) -> Draft {
+pub fn visit(path: Path, request: Request? = none) -> Draft {
   // A time from before the wait for the lock could be from before a deadline that has since passed.
   claim before Clock.now() { io.Folder.lock returned _ }
   claim before load(_) { io.Folder.lock returned _ }
@@ -116,7 +116,7 @@ pub fn visit(path: Path, request: Submission? = none) -> Draft {
   claim save.calls.size <= 1
 
   // A refusal is true of the saved turns, and a valid request is never refused.
-  claim if fails Refused(_) {
+  claim if fails Refusal(_) {
     request is not none and any save(_, was, next) returned _ {
       next.answers == was.answers
         and next.entries == was.entries
@@ -124,19 +124,19 @@ pub fn visit(path: Path, request: Submission? = none) -> Draft {
     }
   }
 
-  claim if fails Refused(refused) and request is some(:answer(asked)) {
+  claim if fails Refusal(refused) and request is some(:answer(asked)) {
     any save(_, _, next) returned _ { refused.is_true(asked, next) }
   }
 
-  claim if fails Refused(refused) and request is some(:list(asked)) {
+  claim if fails Refusal(refused) and request is some(:list(asked)) {
     any save(_, _, next) returned _ { refused.is_true_of_list(asked, next) }
   }
 
-  claim if fails Refused(refused) and request is some(:extension(asked)) {
+  claim if fails Refusal(refused) and request is some(:extension(asked)) {
     any save(_, _, next) returned _ { refused.is_true_of_extension(asked, next) }
   }
 
-  claim if fails Refused(_) and request is some(:answer(asked)) {
+  claim if fails Refusal(_) and request is some(:answer(asked)) {
     last load returned was and last Clock.now returned now and not asked.is_valid(was, now)
   }
 

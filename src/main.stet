@@ -9,7 +9,7 @@ import ./deadlines { Deadline }
 import ./draft
 import ./folder
 import ./report
-import ./request { ExtensionRequest, ListRequest, Refused, Request, Submission, Wish }
+import ./request { ExtensionRequest, ListRequest, Refusal, AnswerRequest, Request, Wish }
 import ./show { Name, Rounds, Show, Wall }
 import ./space { Canvas, Cm }
 import ./watch
@@ -84,15 +84,18 @@ WishOptions is cli.Cli { is_final as "--final", canvas as "--canvas WIDTHxHEIGHT
 
 WorkOptions is cli.Cli { or_nearest as "--or-nearest" }
 
-spec fn Command.asks_for(self, request: Submission?) -> Bool {
+spec fn Command.asks_for(self, request: Request?) -> Bool {
   match self {
     :wish(painter, round, wishes, options) => request is some(:answer(asked))
-      and asked
-        == Request { painter, round, change: :wishes(wishes, options.is_final, options.canvas) }
+      and asked == AnswerRequest {
+        painter,
+        round,
+        change: :wishes(wishes, options.is_final, options.canvas),
+      }
     :canvas(painter, round, size) => request is some(:answer(asked))
-      and asked == Request { painter, round, change: :canvas(size) }
+      and asked == AnswerRequest { painter, round, change: :canvas(size) }
     :pass(painter, round) => request is some(:answer(asked))
-      and asked == Request { painter, round, change: :pass }
+      and asked == AnswerRequest { painter, round, change: :pass }
     :extend(painter, round, deadline) => request is some(:extension(asked))
       and asked == ExtensionRequest { painter, round, deadline }
     :work(painter, title, size, wishes, options) => request is some(:list(asked))
@@ -128,9 +131,9 @@ fn start_show(path: Path, take setup: Setup) -> draft.Draft {
   folder.create(path, show)
 }
 
-fn answer(path: Path, request: Request) {
+fn answer(path: Path, request: AnswerRequest) {
   claim if succeeds { folder.visit returned _ }
-  claim (fails Refused(_)) == (folder.visit failed Refused(_))
+  claim (fails Refusal(_)) == (folder.visit failed Refusal(_))
   claim never fails folder.Problem(:show_exists)
   claim before report.turn_line(shown, turn) {
     folder.visit returned shown and request.names(shown.show, turn)
@@ -142,7 +145,7 @@ fn answer(path: Path, request: Request) {
 
 fn list(path: Path, request: ListRequest) {
   claim if succeeds { folder.visit returned _ }
-  claim (fails Refused(_)) == (folder.visit failed Refused(_))
+  claim (fails Refusal(_)) == (folder.visit failed Refusal(_))
   claim never fails folder.Problem(:show_exists)
   claim before report.works(shown, painter) {
     folder.visit returned shown and request.names(shown.show, painter)
@@ -154,7 +157,7 @@ fn list(path: Path, request: ListRequest) {
 
 fn extend(path: Path, request: ExtensionRequest, local: zone.Zone) {
   claim if succeeds { folder.visit returned _ }
-  claim (fails Refused(_)) == (folder.visit failed Refused(_))
+  claim (fails Refusal(_)) == (folder.visit failed Refusal(_))
   claim never fails folder.Problem(:show_exists)
   claim before report.deadline_line(shown, turn, _) {
     folder.visit returned shown and request.names(shown.show, turn)
@@ -171,13 +174,14 @@ fn run(path: Path, take command: Command) {
       local = zone.local(system.time_zone())
       io.write_stdout(report.status(start_show(path, setup), local))
     }
-    :wish(painter, round, wishes, options) => answer(path, Request {
+    :wish(painter, round, wishes, options) => answer(path, AnswerRequest {
       painter,
       round,
       change: :wishes(wishes, options.is_final, options.canvas),
     })
-    :canvas(painter, round, size) => answer(path, Request { painter, round, change: :canvas(size) })
-    :pass(painter, round) => answer(path, Request { painter, round, change: :pass })
+    :canvas(painter, round, size) =>
+      answer(path, AnswerRequest { painter, round, change: :canvas(size) })
+    :pass(painter, round) => answer(path, AnswerRequest { painter, round, change: :pass })
     :extend(painter, round, deadline) => {
       // An unknown time zone is a bad command line, so it has to be found before anything is saved.
       local = zone.local(system.time_zone())
@@ -203,7 +207,7 @@ fn main() -> u8 {
     if options.command is :wish(_, _, _, _) | :canvas(_, _, _) | :pass(_, _) | :extend(_, _, _)
         or options.command is :work(_, _, _, _, _) | :withdraw(_, _) | :works(_) {
       (result != 0 or folder.visit returned _)
-        and (result == exit_refused) == (folder.visit failed Refused(_))
+        and (result == exit_refused) == (folder.visit failed Refusal(_))
     }
   }
 
@@ -211,7 +215,7 @@ fn main() -> u8 {
   name = options.folder.text()
   run(options.folder.path(), options.command) catch e {
     return match e {
-      Refused(refused) => complain(exit_refused, "refused: {refused.reason()}")
+      Refusal(refused) => complain(exit_refused, "refused: {refused.reason()}")
       BadSetup(setup) => complain(exit_usage, setup.reason)
       zone.UnknownZone(unknown) => complain(exit_usage, "{unknown}")
       folder.Problem(:show_exists) => complain(exit_refused, "{name} already has a show")

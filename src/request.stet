@@ -1,7 +1,7 @@
 // A painter's command, in the names that they typed.
 import ./deadlines { Deadline }
 import ./draft {
-  Answer, Draft, ExtensionRefusal, ListRefusal, Refusal, counts_overdue_turns, is_extended,
+  Answer, Draft, ExtensionRefusal, ListRefusal, AnswerRefusal, counts_overdue_turns, is_extended,
   keeps_used_lists, keeps_used_turns, new_final_wishes_have_room,
 }
 import ./lists { Edit }
@@ -44,14 +44,14 @@ pub Wish is FromText {
 }
 
 // What isn't mentioned stays as it was.
-pub type Change =
+pub type AnswerChange =
   | wishes(wishes: List<Wish>, is_final: Bool, canvas: Canvas?)
   | canvas(Canvas)
   | pass
 
 // The round is always named. If it were "my next turn", an answer that just missed its deadline, or
 // one that was sent twice, would use up the following turn.
-pub data Request { painter: Text, round: Int, change: Change }
+pub data AnswerRequest { painter: Text, round: Int, change: AnswerChange }
 
 pub type ListChange =
   | put(title: Title, canvas: Canvas, wishes: List<Wish>, or_nearest: Bool)
@@ -62,28 +62,28 @@ pub data ListRequest { painter: Text, change: ListChange? }
 
 pub data ExtensionRequest { painter: Text, round: Int, deadline: Deadline }
 
-pub type Submission = answer(Request) | list(ListRequest) | extension(ExtensionRequest)
+pub type Request = answer(AnswerRequest) | list(ListRequest) | extension(ExtensionRequest)
 
-pub type Refused =
+pub type Refusal =
   | no_painter(name: Text)
   | no_round(round: Int, last: Int)
   | no_wall(name: Text)
-  | in_turn(refusal: Refusal, turn_name: Text, explanation: Text)
+  | in_answer(refusal: AnswerRefusal, turn_name: Text, explanation: Text)
   | in_list(refusal: ListRefusal, work_name: Text)
   | in_extension(refusal: ExtensionRefusal, turn_name: Text, explanation: Text)
 
-pub fn Refused.reason(self) -> Text {
+pub fn Refusal.reason(self) -> Text {
   match self {
     :no_painter(name) => "there's no painter called {name}"
     :no_round(round, last) => "there's no round {round}; the last is {last}"
     :no_wall(name) => "there's no wall called {name}"
-    :in_turn(_, turn_name, explanation) | :in_extension(_, turn_name, explanation) =>
+    :in_answer(_, turn_name, explanation) | :in_extension(_, turn_name, explanation) =>
       "{turn_name}: {explanation}"
     :in_list(refusal, work_name) => "{work_name}: {refusal.words}"
   }
 }
 
-fn explain(refusal: Refusal, draft: Draft, turn: Size) -> Text {
+fn explain(refusal: AnswerRefusal, draft: Draft, turn: Size) -> Text {
   match refusal {
     :turn_is_used => "the turn is already used: {report.turn_state(draft, turn)}"
     :wishes_are_final => "the wishes are final; you can still give a canvas size, or pass"
@@ -102,7 +102,7 @@ spec fn is_named(show: Show, turn: Size, painter: Str, round: Int) -> Bool {
     and show.round_of(turn) == round
 }
 
-pub spec fn Request.names(self, show: Show, turn: Size) -> Bool {
+pub spec fn AnswerRequest.names(self, show: Show, turn: Size) -> Bool {
   is_named(show, turn, @painter, @round)
 }
 
@@ -117,7 +117,7 @@ spec fn Wish.means(self, stretch: Stretch, show: Show) -> Bool {
 }
 
 // `next` is the answer that the painter means, when their last one was `was`.
-pub spec fn Change.means(self, was: Answer, next: Answer, show: Show) -> Bool {
+pub spec fn AnswerChange.means(self, was: Answer, next: Answer, show: Show) -> Bool {
   match self {
     :wishes(wishes, is_final, canvas) => next.wishes.size == wishes.size
       and (every rank, wish in wishes { wish.means(next.wishes[rank], show) })
@@ -130,7 +130,7 @@ pub spec fn Change.means(self, was: Answer, next: Answer, show: Show) -> Bool {
 }
 
 // The named turn was still waiting and now has the answer that was typed. No other answer changed.
-pub spec fn Request.is_recorded(self, was: Draft, next: Draft, now: Moment) -> Bool {
+pub spec fn AnswerRequest.is_recorded(self, was: Draft, next: Draft, now: Moment) -> Bool {
   next.answers.size == was.answers.size and any turn in 0..was.answers.size {
     @names(was.show, turn)
       and was.outcomes[turn] is :waiting
@@ -140,14 +140,14 @@ pub spec fn Request.is_recorded(self, was: Draft, next: Draft, now: Moment) -> B
   }
 }
 
-spec fn Change.names_missing_wall(self, name: Str, show: Show) -> Bool {
+spec fn AnswerChange.names_missing_wall(self, name: Str, show: Show) -> Bool {
   self is :wishes(wishes, _, _)
     and (any wish in wishes { wish.wall == name })
     and every wall in show.walls { not is_same_name(wall.name, name) }
 }
 
 // What each refusal tells the painter.
-pub spec fn Refused.is_true(self, request: Request, draft: Draft) -> Bool {
+pub spec fn Refusal.is_true(self, request: AnswerRequest, draft: Draft) -> Bool {
   show = draft.show
   match self {
     :no_painter(name) => name == request.painter
@@ -155,7 +155,7 @@ pub spec fn Refused.is_true(self, request: Request, draft: Draft) -> Bool {
     :no_round(round, last) =>
       round == request.round and last == show.rounds and (round < 1 or round > last)
     :no_wall(name) => request.change.names_missing_wall(name, show)
-    :in_turn(refusal, _, _) => any turn in 0..draft.answers.size {
+    :in_answer(refusal, _, _) => any turn in 0..draft.answers.size {
       request.names(show, turn) and any answer: Answer {
         request.change.means(draft.answers[turn], answer, show)
           and refusal.is_true(draft, turn, answer)
@@ -166,17 +166,17 @@ pub spec fn Refused.is_true(self, request: Request, draft: Draft) -> Bool {
 }
 
 // The request names an open turn, and gives it an answer that there's no reason to refuse.
-pub spec fn Request.is_valid(self, draft: Draft, now: Moment) -> Bool {
+pub spec fn AnswerRequest.is_valid(self, draft: Draft, now: Moment) -> Bool {
   any turn in 0..draft.answers.size {
     @names(draft.show, turn) and draft.is_open(turn, now) and any answer: Answer {
       @change.means(draft.answers[turn], answer, draft.show)
-        and every refusal: Refusal { not refusal.is_true(draft, turn, answer) }
+        and every refusal: AnswerRefusal { not refusal.is_true(draft, turn, answer) }
     }
   }
 }
 
 // As long as no two painters share a name, a request can't mean two turns.
-pub proof fn names_one_turn(request: Request, show: Show, a: Size, b: Size) {
+pub proof fn names_one_turn(request: AnswerRequest, show: Show, a: Size, b: Size) {
   require show.has_distinct_names() and request.names(show, a) and request.names(show, b)
   claim a == b
 }
@@ -187,12 +187,12 @@ fn find_turn(show: Show, name: Str, round: Int) -> Size {
     every turn: Size { not is_named(show, turn, name, round) }
   }
 
-  painter = show.find_painter(name) else fail Refused.no_painter(name)
-  if not 1 <= round <= show.rounds { fail Refused.no_round(round, show.rounds) }
+  painter = show.find_painter(name) else fail Refusal.no_painter(name)
+  if not 1 <= round <= show.rounds { fail Refusal.no_round(round, show.rounds) }
   show.turn_of(painter, round)
 }
 
-pub fn Request.turn(self, show: Show) -> Size { find_turn(show, @painter, @round) }
+pub fn AnswerRequest.turn(self, show: Show) -> Size { find_turn(show, @painter, @round) }
 
 fn Wish.stretch(self, show: Show) -> Stretch {
   claim if succeeds { @means(result, show) }
@@ -207,12 +207,12 @@ fn Wish.stretch(self, show: Show) -> Stretch {
   // A wish is never empty, so one that's off its wall has to run past the end.
   claim if succeeds { result.left < result.right }
 
-  wall = show.find_wall(@wall) else fail Refused.no_wall(@wall)
+  wall = show.find_wall(@wall) else fail Refusal.no_wall(@wall)
   whole = show.whole_wall(wall)
   if @ends is some((left, right)) { Stretch { ..whole, left, right } } else { whole }
 }
 
-fn Change.applied_to(self, was: Answer, show: Show) -> Answer {
+fn AnswerChange.applied_to(self, was: Answer, show: Show) -> Answer {
   claim if succeeds { @means(was, result, show) }
   claim if fails refused {
     refused is :no_wall(name) and @names_missing_wall(name, show)
@@ -237,7 +237,7 @@ fn Change.applied_to(self, was: Answer, show: Show) -> Answer {
   }
 }
 
-pub fn Request.submit(self, edit draft: Draft, now: Moment) {
+pub fn AnswerRequest.submit(self, edit draft: Draft, now: Moment) {
   claim if succeeds { @is_recorded(old draft, draft, now) }
   claim if fails { draft.answers == old draft.answers }
   claim draft.entries == old draft.entries and identical(draft.extensions, old draft.extensions)
@@ -248,7 +248,11 @@ pub fn Request.submit(self, edit draft: Draft, now: Moment) {
   turn = @turn(draft.show)
   answer = @change.applied_to(draft.answers[turn], draft.show)
   draft.accept(turn, answer, now) catch refusal {
-    fail Refused.in_turn(refusal, report.turn_name(draft.show, turn), explain(refusal, draft, turn))
+    fail Refusal.in_answer(
+      refusal,
+      report.turn_name(draft.show, turn),
+      explain(refusal, draft, turn),
+    )
   }
 }
 
@@ -316,7 +320,7 @@ pub proof fn recorded_across_deadlines(
 }
 
 // What each refusal tells the painter.
-pub spec fn Refused.is_true_of_list(self, request: ListRequest, draft: Draft) -> Bool {
+pub spec fn Refusal.is_true_of_list(self, request: ListRequest, draft: Draft) -> Bool {
   opaque
 
   show = draft.show
@@ -329,14 +333,14 @@ pub spec fn Refused.is_true_of_list(self, request: ListRequest, draft: Draft) ->
         typed.means(change, show) and refusal.is_true(draft, painter, change)
       }
     }
-    :no_round(_, _) | :in_turn(_, _, _) | :in_extension(_, _, _) => false
+    :no_round(_, _) | :in_answer(_, _, _) | :in_extension(_, _, _) => false
   }
 }
 
 pub fn ListRequest.owner(self, show: Show) -> Size {
   claim if succeeds { @names(show, result) }
 
-  show.find_painter(@painter) else fail Refused.no_painter(@painter)
+  show.find_painter(@painter) else fail Refusal.no_painter(@painter)
 }
 
 fn ListChange.as_edit(self, show: Show) -> Edit {
@@ -363,7 +367,7 @@ pub fn ListRequest.submit(self, edit draft: Draft, now: Moment) {
   typed = @change else return
   change = typed.as_edit(draft.show)
   draft.change_list(painter, change, now) catch refusal {
-    fail Refused.in_list(refusal, "{draft.show.painters[painter]}, {change.title()}")
+    fail Refusal.in_list(refusal, "{draft.show.painters[painter]}, {change.title()}")
   }
 
   prove is_made(change, painter, old draft, draft)
@@ -381,7 +385,7 @@ pub spec fn ExtensionRequest.is_recorded(self, was: Draft, next: Draft, now: Mom
 }
 
 // What each refusal tells the painter.
-pub spec fn Refused.is_true_of_extension(self, request: ExtensionRequest, draft: Draft) -> Bool {
+pub spec fn Refusal.is_true_of_extension(self, request: ExtensionRequest, draft: Draft) -> Bool {
   opaque
 
   show = draft.show
@@ -393,7 +397,7 @@ pub spec fn Refused.is_true_of_extension(self, request: ExtensionRequest, draft:
     :in_extension(refusal, _, _) => any turn in 0..draft.answers.size {
       request.names(show, turn) and refusal.is_true(draft, turn, request.deadline)
     }
-    :no_wall(_) | :in_turn(_, _, _) | :in_list(_, _) => false
+    :no_wall(_) | :in_answer(_, _, _) | :in_list(_, _) => false
   }
 }
 
@@ -417,11 +421,11 @@ pub fn ExtensionRequest.submit(self, edit draft: Draft, now: Moment) {
   turn = @turn(draft.show)
   draft.extend(turn, @deadline, now) catch refusal {
     turn_name = report.turn_name(draft.show, turn)
-    fail Refused.in_extension(refusal, turn_name, explain_extension(refusal, draft, turn))
+    fail Refusal.in_extension(refusal, turn_name, explain_extension(refusal, draft, turn))
   }
 }
 
-pub fn Submission.submit(self, edit draft: Draft, now: Moment) {
+pub fn Request.submit(self, edit draft: Draft, now: Moment) {
   claim keeps_used_turns(old draft, draft)
   claim if (old draft).is_caught_up(now) { counts_overdue_turns(old draft, draft, now) }
 

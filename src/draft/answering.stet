@@ -1,7 +1,7 @@
 // Accepting or refusing an answer for one turn.
 part of draft
 
-pub type Refusal =
+pub type AnswerRefusal =
   | turn_is_used
   | wishes_are_final
   | off_the_wall
@@ -10,7 +10,7 @@ pub type Refusal =
   | uses_list
 
 // What each refusal tells the painter.
-pub spec fn Refusal.is_true(self, draft: Draft, turn: Size, answer: Answer) -> Bool {
+pub spec fn AnswerRefusal.is_true(self, draft: Draft, turn: Size, answer: Answer) -> Bool {
   show = draft.show
   turn < draft.answers.size and match self {
     :turn_is_used => draft.outcomes[turn] is :used(_)
@@ -55,19 +55,19 @@ pub fn Draft.accept(edit self, turn: Size, take answer: Answer, now: Moment) {
   // Each reason for a refusal is true, and an answer is accepted just if none of them is.
   claim if fails reason { reason.is_true(self, turn, old answer) }
   claim if (old self).is_open(turn, now) {
-    succeeds == every reason: Refusal { not reason.is_true(old self, turn, old answer) }
+    succeeds == every reason: AnswerRefusal { not reason.is_true(old self, turn, old answer) }
   }
 
   // A wish is only called too small if there's no other reason.
   claim if fails :wish_too_small(_, _) {
-    every other: Refusal {
+    every other: AnswerRefusal {
       other is :wish_too_small(_, _) or not other.is_true(self, turn, old answer)
     }
   }
 
   // The same goes for a size that would take the turn off the list.
   claim if fails :uses_list {
-    every other: Refusal {
+    every other: AnswerRefusal {
       other is :uses_list or not other.is_true(self, turn, old answer)
     }
   }
@@ -80,12 +80,12 @@ pub fn Draft.accept(edit self, turn: Size, take answer: Answer, now: Moment) {
   claim counts_overdue_turns(old self, self, now)
 
   @catch_up(now)
-  if @refusal(turn, answer) is some(reason) { fail reason }
+  if @answer_refusal(turn, answer) is some(reason) { fail reason }
   @answers[turn] = answer
   advance(@show, @answers, @entries, edit @outcomes, @overdue)
 }
 
-fn Draft.refusal(self, turn: Size, answer: Answer) -> Refusal? {
+fn Draft.answer_refusal(self, turn: Size, answer: Answer) -> AnswerRefusal? {
   require turn < @answers.size
 
   if @outcomes[turn] is not :waiting { return :turn_is_used }
