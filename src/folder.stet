@@ -124,16 +124,16 @@ pub fn visit(path: Path, request: Request? = none) -> Draft {
     }
   }
 
-  claim if fails Refusal(refused) and request is some(:answer(asked)) {
-    any save(_, _, next) returned _ { refused.is_true(asked, next) }
+  claim if fails Refusal(refusal) and request is some(:answer(asked)) {
+    any save(_, _, next) returned _ { refusal.is_true(asked, next) }
   }
 
-  claim if fails Refusal(refused) and request is some(:list(asked)) {
-    any save(_, _, next) returned _ { refused.is_true_of_list(asked, next) }
+  claim if fails Refusal(refusal) and request is some(:list(asked)) {
+    any save(_, _, next) returned _ { refusal.is_true_of_list(asked, next) }
   }
 
-  claim if fails Refusal(refused) and request is some(:extension(asked)) {
-    any save(_, _, next) returned _ { refused.is_true_of_extension(asked, next) }
+  claim if fails Refusal(refusal) and request is some(:extension(asked)) {
+    any save(_, _, next) returned _ { refusal.is_true_of_extension(asked, next) }
   }
 
   claim if fails Refusal(_) and request is some(:answer(asked)) {
@@ -150,9 +150,9 @@ pub fn visit(path: Path, request: Request? = none) -> Draft {
   current.catch_up(now)
   spec caught_up = current
   if request is some(asked) {
-    asked.submit(edit current, now) catch refused {
+    asked.submit(edit current, now) catch refusal {
       save(file, was, current)
-      fail refused
+      fail refusal
     }
 
     // This step keeps the proof quick.

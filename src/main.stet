@@ -215,7 +215,7 @@ fn main() -> u8 {
   name = options.folder.text()
   run(options.folder.path(), options.command) catch e {
     return match e {
-      Refusal(refused) => complain(exit_refused, "refused: {refused.reason()}")
+      Refusal(refusal) => complain(exit_refused, "refused: {report.refusal_text(refusal)}")
       BadSetup(setup) => complain(exit_usage, setup.reason)
       zone.UnknownZone(unknown) => complain(exit_usage, "{unknown}")
       folder.Problem(:show_exists) => complain(exit_refused, "{name} already has a show")

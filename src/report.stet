@@ -1,8 +1,10 @@
-// Everything that the painters read.
+// What the painters read about turns, lists, the plan and refused requests. Help, and complaints
+// about a command line, a show's setup or the folder, are worded where they arise.
 import unicode
 import zone { Zone }
-import ./draft { Draft }
+import ./draft { AnswerRefusal, Draft, ExtensionRefusal, ListRefusal, WaitReason }
 import ./layout { Row }
+import ./request { Refusal }
 import ./show { Show }
 import ./space { Stretch }
 import ./work { How }
@@ -13,7 +15,7 @@ fn time_text(moment: Moment, local: Zone) -> Text {
 }
 
 // This is the form that a wish is typed in.
-pub fn stretch_text(show: Show, stretch: Stretch) -> Text {
+fn stretch_text(show: Show, stretch: Stretch) -> Text {
   "{show.walls[stretch.wall].name}:{stretch.left}-{stretch.right}"
 }
 
@@ -21,7 +23,7 @@ fn wishes_text(show: Show, wishes: [Stretch]) -> Text {
   wishes.map(wish => stretch_text(show, wish)).join(" ")
 }
 
-pub fn turn_name(show: Show, turn: Size) -> Text {
+fn turn_name(show: Show, turn: Size) -> Text {
   "{show.painters[show.painter_of(turn)]}, round {show.round_of(turn)}"
 }
 
@@ -61,9 +63,18 @@ pub fn deadline_line(draft: Draft, turn: Size, local: Zone) -> Text {
   "{turn_name(draft.show, turn)}: deadline {time_text(draft.deadline(turn), local)}\n"
 }
 
+table wait_text(reason: WaitReason) -> Str {
+  :wishes       => "wishes"
+  :canvas       => "a canvas size"
+  :room         => "a wish or a size that has room"
+  :work         => "a work that has room"
+  :another_work => "another work or a pass; all listed works hang"
+  :earlier_turn => "an earlier turn"
+}
+
 fn waiting_state(draft: Draft, turn: Size) -> Text {
   answer = draft.answers[turn]
-  var state = "waiting for {draft.wait_reason(turn).words}"
+  var state = "waiting for {wait_text(draft.wait_reason(turn))}"
   if answer.canvas is some(canvas) { state.add("; canvas {canvas}") }
   if not answer.wishes.is_empty() {
     state.add(if answer.is_final { "; final wishes " } else { "; wishes " })
@@ -155,4 +166,57 @@ fn cells(draft: Draft, row: Row) -> List<Text> {
     ]
     :free(left, right) => ["", "{left}-{right}", "free"]
   }
+}
+
+pub fn refusal_text(refusal: Refusal) -> Text {
+  match refusal {
+    :no_painter(name) => "there's no painter called {name}"
+    :no_round(round, last) => "there's no round {round}; the last is {last}"
+    :no_wall(name) => "there's no wall called {name}"
+    :in_answer(_, words) | :in_list(_, words) | :in_extension(_, words) => words
+  }
+}
+
+const off_the_wall = "a wish runs past the end of its wall"
+const canvas_too_large = "the canvas doesn't fit on any wall"
+
+fn already_used(draft: Draft, turn: Size) -> Text {
+  "the turn is already used: {turn_state(draft, turn)}"
+}
+
+pub fn answer_refusal(draft: Draft, turn: Size, refusal: AnswerRefusal) -> Text {
+  reason: Text = match refusal {
+    :turn_is_used => already_used(draft, turn)
+    :wishes_are_final => "the wishes are final; you can still give a canvas size, or pass"
+    :off_the_wall => off_the_wall
+    :canvas_too_large => canvas_too_large
+    :wish_too_small(wish, canvas) => "{stretch_text(draft.show, wish)} can't hold"
+      + " a {canvas} canvas, so these wishes can't be made final"
+    :uses_list => "this turn uses the list; change a size with work, or leave the list with wish"
+  }
+
+  "{turn_name(draft.show, turn)}: {reason}"
+}
+
+pub fn list_refusal(show: Show, painter: Size, title: Str, refusal: ListRefusal) -> Text {
+  reason = match refusal {
+    :off_the_wall => off_the_wall
+    :canvas_too_large => canvas_too_large
+    :work_hangs => "the work already hangs"
+    :not_listed => "there's no such work on the list"
+    :no_turn_left => "each turn is already used, or has its own answer"
+  }
+
+  "{show.painters[painter]}, {title}: {reason}"
+}
+
+pub fn extension_refusal(draft: Draft, turn: Size, refusal: ExtensionRefusal) -> Text {
+  reason: Text = match refusal {
+    :turn_is_used => already_used(draft, turn)
+    :too_early => "that's earlier than the deadline that the turn has now"
+    :holds_up(later) => "{turn_name(draft.show, later)} might have to wait past its own deadline;"
+      + " give an earlier one, or extend the later turns first"
+  }
+
+  "{turn_name(draft.show, turn)}: {reason}"
 }

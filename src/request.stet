@@ -64,36 +64,14 @@ pub data ExtensionRequest { painter: Text, round: Int, deadline: Deadline }
 
 pub type Request = answer(AnswerRequest) | list(ListRequest) | extension(ExtensionRequest)
 
+// A refusal by the draft comes with its words, since those depend on the turns as they then stood.
 pub type Refusal =
   | no_painter(name: Text)
   | no_round(round: Int, last: Int)
   | no_wall(name: Text)
-  | in_answer(refusal: AnswerRefusal, turn_name: Text, explanation: Text)
-  | in_list(refusal: ListRefusal, work_name: Text)
-  | in_extension(refusal: ExtensionRefusal, turn_name: Text, explanation: Text)
-
-pub fn Refusal.reason(self) -> Text {
-  match self {
-    :no_painter(name) => "there's no painter called {name}"
-    :no_round(round, last) => "there's no round {round}; the last is {last}"
-    :no_wall(name) => "there's no wall called {name}"
-    :in_answer(_, turn_name, explanation) | :in_extension(_, turn_name, explanation) =>
-      "{turn_name}: {explanation}"
-    :in_list(refusal, work_name) => "{work_name}: {refusal.words}"
-  }
-}
-
-fn explain(refusal: AnswerRefusal, draft: Draft, turn: Size) -> Text {
-  match refusal {
-    :turn_is_used => "the turn is already used: {report.turn_state(draft, turn)}"
-    :wishes_are_final => "the wishes are final; you can still give a canvas size, or pass"
-    :off_the_wall => "a wish runs past the end of its wall"
-    :canvas_too_large => "the canvas doesn't fit on any wall"
-    :wish_too_small(wish, canvas) => "{report.stretch_text(draft.show, wish)} can't hold"
-      + " a {canvas} canvas, so these wishes can't be made final"
-    :uses_list => "this turn uses the list; change a size with work, or leave the list with wish"
-  }
-}
+  | in_answer(refusal: AnswerRefusal, words: Text)
+  | in_list(refusal: ListRefusal, words: Text)
+  | in_extension(refusal: ExtensionRefusal, words: Text)
 
 // The turn belongs to the painter and the round that were typed.
 spec fn is_named(show: Show, turn: Size, painter: Str, round: Int) -> Bool {
@@ -155,13 +133,13 @@ pub spec fn Refusal.is_true(self, request: AnswerRequest, draft: Draft) -> Bool 
     :no_round(round, last) =>
       round == request.round and last == show.rounds and (round < 1 or round > last)
     :no_wall(name) => request.change.names_missing_wall(name, show)
-    :in_answer(refusal, _, _) => any turn in 0..draft.answers.size {
+    :in_answer(refusal, _) => any turn in 0..draft.answers.size {
       request.names(show, turn) and any answer: Answer {
         request.change.means(draft.answers[turn], answer, show)
           and refusal.is_true(draft, turn, answer)
       }
     }
-    :in_list(_, _) | :in_extension(_, _, _) => false
+    :in_list(_, _) | :in_extension(_, _) => false
   }
 }
 
@@ -200,8 +178,8 @@ fn Wish.stretch(self, show: Show) -> Stretch {
     if succeeds and show.has_distinct_names() and @means(stretch, show) { stretch == result }
   }
 
-  claim if fails refused {
-    refused == :no_wall(@wall) and every wall in show.walls { not is_same_name(wall.name, @wall) }
+  claim if fails refusal {
+    refusal == :no_wall(@wall) and every wall in show.walls { not is_same_name(wall.name, @wall) }
   }
 
   // A wish is never empty, so one that's off its wall has to run past the end.
@@ -214,8 +192,8 @@ fn Wish.stretch(self, show: Show) -> Stretch {
 
 fn AnswerChange.applied_to(self, was: Answer, show: Show) -> Answer {
   claim if succeeds { @means(was, result, show) }
-  claim if fails refused {
-    refused is :no_wall(name) and @names_missing_wall(name, show)
+  claim if fails refusal {
+    refusal is :no_wall(name) and @names_missing_wall(name, show)
   }
 
   claim if fails {
@@ -241,18 +219,14 @@ pub fn AnswerRequest.submit(self, edit draft: Draft, now: Moment) {
   claim if succeeds { @is_recorded(old draft, draft, now) }
   claim if fails { draft.answers == old draft.answers }
   claim draft.entries == old draft.entries and identical(draft.extensions, old draft.extensions)
-  claim if fails refused { refused.is_true(self, draft) }
+  claim if fails refusal { refusal.is_true(self, draft) }
   claim if @is_valid(old draft, now) { succeeds }
   claim new_final_wishes_have_room(old draft, draft)
 
   turn = @turn(draft.show)
   answer = @change.applied_to(draft.answers[turn], draft.show)
   draft.accept(turn, answer, now) catch refusal {
-    fail Refusal.in_answer(
-      refusal,
-      report.turn_name(draft.show, turn),
-      explain(refusal, draft, turn),
-    )
+    fail Refusal.in_answer(refusal, report.answer_refusal(draft, turn, refusal))
   }
 }
 
@@ -333,7 +307,7 @@ pub spec fn Refusal.is_true_of_list(self, request: ListRequest, draft: Draft) ->
         typed.means(change, show) and refusal.is_true(draft, painter, change)
       }
     }
-    :no_round(_, _) | :in_answer(_, _, _) | :in_extension(_, _, _) => false
+    :no_round(_, _) | :in_answer(_, _) | :in_extension(_, _) => false
   }
 }
 
@@ -345,8 +319,8 @@ pub fn ListRequest.owner(self, show: Show) -> Size {
 
 fn ListChange.as_edit(self, show: Show) -> Edit {
   claim if succeeds { @means(result, show) }
-  claim if fails refused {
-    refused is :no_wall(name) and @names_missing_wall(name, show)
+  claim if fails refusal {
+    refusal is :no_wall(name) and @names_missing_wall(name, show)
   }
 
   match self {
@@ -360,14 +334,14 @@ pub fn ListRequest.submit(self, edit draft: Draft, now: Moment) {
   claim draft.answers == old draft.answers and identical(draft.extensions, old draft.extensions)
   claim if succeeds { @is_recorded(old draft, draft) }
   claim if fails { draft.entries == old draft.entries }
-  claim if fails refused { refused.is_true_of_list(self, draft) }
+  claim if fails refusal { refusal.is_true_of_list(self, draft) }
   claim keeps_used_lists(old draft, draft)
 
   painter = @owner(draft.show)
   typed = @change else return
   change = typed.as_edit(draft.show)
   draft.change_list(painter, change, now) catch refusal {
-    fail Refusal.in_list(refusal, "{draft.show.painters[painter]}, {change.title()}")
+    fail Refusal.in_list(refusal, report.list_refusal(draft.show, painter, change.title(), refusal))
   }
 
   prove is_made(change, painter, old draft, draft)
@@ -394,34 +368,24 @@ pub spec fn Refusal.is_true_of_extension(self, request: ExtensionRequest, draft:
       and every painter in show.painters { not is_same_name(painter, name) }
     :no_round(round, last) =>
       round == request.round and last == show.rounds and (round < 1 or round > last)
-    :in_extension(refusal, _, _) => any turn in 0..draft.answers.size {
+    :in_extension(refusal, _) => any turn in 0..draft.answers.size {
       request.names(show, turn) and refusal.is_true(draft, turn, request.deadline)
     }
-    :no_wall(_) | :in_answer(_, _, _) | :in_list(_, _) => false
+    :no_wall(_) | :in_answer(_, _) | :in_list(_, _) => false
   }
 }
 
 pub fn ExtensionRequest.turn(self, show: Show) -> Size { find_turn(show, @painter, @round) }
 
-fn explain_extension(refusal: ExtensionRefusal, draft: Draft, turn: Size) -> Text {
-  match refusal {
-    :turn_is_used => explain(:turn_is_used, draft, turn)
-    :too_early => "that's earlier than the deadline that the turn has now"
-    :holds_up(later) => "{report.turn_name(draft.show, later)} might have to wait past its own"
-      + " deadline; give an earlier one, or extend the later turns first"
-  }
-}
-
 pub fn ExtensionRequest.submit(self, edit draft: Draft, now: Moment) {
   claim draft.answers == old draft.answers and draft.entries == old draft.entries
   claim if succeeds { @is_recorded(old draft, draft, now) }
   claim if fails { identical(draft.extensions, old draft.extensions) }
-  claim if fails refused { refused.is_true_of_extension(self, draft) }
+  claim if fails refusal { refusal.is_true_of_extension(self, draft) }
 
   turn = @turn(draft.show)
   draft.extend(turn, @deadline, now) catch refusal {
-    turn_name = report.turn_name(draft.show, turn)
-    fail Refusal.in_extension(refusal, turn_name, explain_extension(refusal, draft, turn))
+    fail Refusal.in_extension(refusal, report.extension_refusal(draft, turn, refusal))
   }
 }
 

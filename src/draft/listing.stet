@@ -1,13 +1,7 @@
 // Accepting or refusing a change to a painter's list.
 part of draft
 
-pub table ListRefusal | words: Str {
-  off_the_wall        | "a wish runs past the end of its wall"
-  canvas_too_large    | "the canvas doesn't fit on any wall"
-  work_hangs          | "the work already hangs"
-  not_listed          | "there's no such work on the list"
-  no_turn_left        | "each turn is already used, or has its own answer"
-}
+pub type ListRefusal = off_the_wall | canvas_too_large | work_hangs | not_listed | no_turn_left
 
 // What each refusal tells the painter.
 pub spec fn ListRefusal.is_true(self, draft: Draft, painter: Size, change: Edit) -> Bool {

@@ -1,14 +1,8 @@
 // Why a turn is still waiting.
 part of draft
 
-pub table WaitReason | words: Str {
-  wishes             | "wishes"
-  canvas             | "a canvas size"
-  room               | "a wish or a size that has room"
-  work               | "a work that has room"
-  another_work       | "another work or a pass; all listed works hang"
-  earlier_turn       | "an earlier turn"
-}
+// What a turn is waiting for. `room` is for its own answer, and `work` is room for a listed work.
+pub type WaitReason = wishes | canvas | room | work | another_work | earlier_turn
 
 // Says why a waiting turn can't be used yet.
 pub fn Draft.wait_reason(self, turn: Size) -> WaitReason {
