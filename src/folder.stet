@@ -4,7 +4,7 @@ import io
 import json
 import ./draft { Draft, Saved }
 import ./locked { LockedFile }
-import ./request { Refusal, Request, recorded_across_deadlines }
+import ./request { Refusal, Request, recorded_across_deadlines, records_nothing }
 import ./show { Show }
 
 pub type Problem = no_show | show_exists | damaged(Text)
@@ -66,78 +66,40 @@ pub fn visit(path: Path, request: Request? = none) -> Draft {
 
   claim before save(_, was, next) { draft.new_final_wishes_have_room(was, next) }
   claim before save(_, was, next) { draft.sizes_strand_no_work(was, next) }
+  claim before save(_, was, next) { draft.keeps_used_lists(was, next) }
+  claim before save(_, was, next) { draft.shortens_no_deadline(was, next) }
 
-  // The only answer that changes is the one that was asked for, and only the clock closes turns.
+  // Only the clock closes turns, and only the request changes an answer, a list or a deadline.
   claim before save(_, was, next) {
     last Clock.now returned now
       and draft.counts_overdue_turns(was, next, now)
-      and (next.answers == was.answers
-        or (request is some(:answer(asked)) and asked.is_recorded(was, next, now)))
+      and (records_nothing(was, next)
+        or (request is some(asked) and asked.is_recorded(was, next, now)))
   }
-
-  // The same goes for the lists, and no used turn sees the change.
-  claim before save(_, was, next) {
-    next.entries == was.entries or (request is some(:list(asked)) and asked.is_recorded(was, next))
-  }
-
-  claim before save(_, was, next) { draft.keeps_used_lists(was, next) }
-
-  // And for the deadlines, none of which ever comes sooner.
-  claim before save(_, was, next) {
-    last Clock.now returned now
-      and (next.extensions == was.extensions
-        or (request is some(:extension(asked)) and asked.is_recorded(was, next, now)))
-  }
-
-  claim before save(_, was, next) { draft.shortens_no_deadline(was, next) }
 
   claim if succeeds { save(current: result) returned _ }
-  claim if succeeds and request is some(:answer(asked)) {
-    any turn: Size { asked.names(result.show, turn) }
+  claim if succeeds and request is some(asked) and asked.action is not :list(_) {
+    any turn: Size { asked.names_turn(result.show, turn) }
   }
 
-  claim if succeeds and request is some(:answer(asked)) {
+  claim if succeeds and request is some(asked) {
     last load returned was and last Clock.now returned now and asked.is_recorded(was, result, now)
   }
 
-  claim if succeeds and request is some(:list(asked)) {
-    last load returned was and asked.is_recorded(was, result)
-  }
-
-  claim if succeeds and request is some(:extension(asked)) {
-    any turn: Size { asked.names(result.show, turn) }
-  }
-
-  claim if succeeds and request is some(:extension(asked)) {
-    last load returned was and last Clock.now returned now and asked.is_recorded(was, result, now)
-  }
-
-  // With only one save, a refused answer can't have been saved by another.
+  // With only one save, a refused request can't have been saved by another.
   claim save.calls.size <= 1
 
-  // A refusal is true of the saved turns, and a valid request is never refused.
+  // A refusal is true of the saved turns, and a valid answer is never refused.
   claim if fails Refusal(_) {
-    request is not none and any save(_, was, next) returned _ {
-      next.answers == was.answers
-        and next.entries == was.entries
-        and next.extensions == was.extensions
-    }
+    request is not none and any save(_, was, next) returned _ { records_nothing(was, next) }
   }
 
-  claim if fails Refusal(refusal) and request is some(:answer(asked)) {
+  claim if fails Refusal(refusal) and request is some(asked) {
     any save(_, _, next) returned _ { refusal.is_true(asked, next) }
   }
 
-  claim if fails Refusal(refusal) and request is some(:list(asked)) {
-    any save(_, _, next) returned _ { refusal.is_true_of_list(asked, next) }
-  }
-
-  claim if fails Refusal(refusal) and request is some(:extension(asked)) {
-    any save(_, _, next) returned _ { refusal.is_true_of_extension(asked, next) }
-  }
-
-  claim if fails Refusal(_) and request is some(:answer(asked)) {
-    last load returned was and last Clock.now returned now and not asked.is_valid(was, now)
+  claim if fails Refusal(_) and request is some(asked) {
+    last load returned was and last Clock.now returned now and not asked.is_valid_answer(was, now)
   }
 
   // The visit finds no fault with the show, other than what loading it found.
@@ -155,10 +117,8 @@ pub fn visit(path: Path, request: Request? = none) -> Draft {
       fail refusal
     }
 
-    // This step keeps the proof quick.
-    if asked is :list(change) {
-      proof recorded_across_deadlines(change, was, caught_up, current)
-    }
+    // The request met the turns after they'd caught up, but the claims are about the loaded ones.
+    proof recorded_across_deadlines(asked, was, caught_up, current, now)
   }
 
   save(file, was, current)

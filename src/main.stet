@@ -9,7 +9,7 @@ import ./deadlines { Deadline }
 import ./draft
 import ./folder
 import ./report
-import ./request { ExtensionRequest, ListRequest, Refusal, AnswerRequest, Request, Wish }
+import ./request { Refusal, Request, Wish, find_painter, find_turn, is_painter }
 import ./show { Name, Rounds, Show, Wall }
 import ./space { Canvas, Cm }
 import ./watch
@@ -86,24 +86,19 @@ WorkOptions is cli.Cli { or_nearest as "--or-nearest" }
 
 spec fn Command.asks_for(self, request: Request?) -> Bool {
   match self {
-    :wish(painter, round, wishes, options) => request is some(:answer(asked))
-      and asked == AnswerRequest {
-        painter,
-        round,
-        change: :wishes(wishes, options.is_final, options.canvas),
-      }
-    :canvas(painter, round, size) => request is some(:answer(asked))
-      and asked == AnswerRequest { painter, round, change: :canvas(size) }
-    :pass(painter, round) => request is some(:answer(asked))
-      and asked == AnswerRequest { painter, round, change: :pass }
-    :extend(painter, round, deadline) => request is some(:extension(asked))
-      and asked == ExtensionRequest { painter, round, deadline }
-    :work(painter, title, size, wishes, options) => request is some(:list(asked))
-      and asked == ListRequest { painter, change: :put(title, size, wishes, options.or_nearest) }
-    :withdraw(painter, title) => request is some(:list(asked))
-      and asked == ListRequest { painter, change: :withdraw(title) }
-    :works(painter) => request is some(:list(asked))
-      and asked == ListRequest { painter, change: none }
+    :wish(painter, round, wishes, options) => request == Request {
+      painter,
+      action: :answer(round, :wishes(wishes, options.is_final, options.canvas)),
+    }
+    :canvas(painter, round, size) => request
+      == Request { painter, action: :answer(round, :canvas(size)) }
+    :pass(painter, round) => request == Request { painter, action: :answer(round, :pass) }
+    :extend(painter, round, deadline) => request
+      == Request { painter, action: :extend(round, deadline) }
+    :work(painter, title, size, wishes, options) => request
+      == Request { painter, action: :list(:put(title, size, wishes, options.or_nearest)) }
+    :withdraw(painter, title) => request == Request { painter, action: :list(:withdraw(title)) }
+    :works(painter) => request == Request { painter, action: :list(none) }
     :init(_) | :status | :plan | :watch => request is none
   }
 }
@@ -131,40 +126,39 @@ fn start_show(path: Path, take setup: Setup) -> draft.Draft {
   folder.create(path, show)
 }
 
-fn answer(path: Path, request: AnswerRequest) {
+// Submits a painter's request, and prints the turn or the list that it named.
+fn submit(path: Path, request: Request) {
   claim if succeeds { folder.visit returned _ }
   claim (fails Refusal(_)) == (folder.visit failed Refusal(_))
   claim never fails folder.Problem(:show_exists)
   claim before report.turn_line(shown, turn) {
-    folder.visit returned shown and request.names(shown.show, turn)
+    folder.visit returned shown and request.names_turn(shown.show, turn)
   }
 
-  current = folder.visit(path, :answer(request))
-  io.write_stdout(report.turn_line(current, request.turn(current.show)))
-}
-
-fn list(path: Path, request: ListRequest) {
-  claim if succeeds { folder.visit returned _ }
-  claim (fails Refusal(_)) == (folder.visit failed Refusal(_))
-  claim never fails folder.Problem(:show_exists)
-  claim before report.works(shown, painter) {
-    folder.visit returned shown and request.names(shown.show, painter)
-  }
-
-  current = folder.visit(path, :list(request))
-  io.write_stdout(report.works(current, request.owner(current.show)))
-}
-
-fn extend(path: Path, request: ExtensionRequest, local: zone.Zone) {
-  claim if succeeds { folder.visit returned _ }
-  claim (fails Refusal(_)) == (folder.visit failed Refusal(_))
-  claim never fails folder.Problem(:show_exists)
   claim before report.deadline_line(shown, turn, _) {
-    folder.visit returned shown and request.names(shown.show, turn)
+    folder.visit returned shown and request.names_turn(shown.show, turn)
   }
 
-  current = folder.visit(path, :extension(request))
-  io.write_stdout(report.deadline_line(current, request.turn(current.show), local))
+  claim before report.works(shown, painter) {
+    folder.visit returned shown and is_painter(shown.show, painter, request.painter)
+  }
+
+  // Only an extension prints a time. An unknown time zone is a bad command line, so it has to be
+  // found before anything is saved.
+  local = if request.action is :extend(_, _) {
+    zone.local(system.time_zone())
+  } else {
+    zone.Zone.new_utc()
+  }
+
+  current = folder.visit(path, request)
+  show = current.show
+  io.write_stdout(match request.action {
+    :answer(round, _) => report.turn_line(current, find_turn(show, request.painter, round))
+    :list(_) => report.works(current, find_painter(show, request.painter))
+    :extend(round, _) =>
+      report.deadline_line(current, find_turn(show, request.painter, round), local)
+  })
 }
 
 // Nothing is printed while the folder is locked, so a slow reader can't hold up other painters.
@@ -174,23 +168,21 @@ fn run(path: Path, take command: Command) {
       local = zone.local(system.time_zone())
       io.write_stdout(report.status(start_show(path, setup), local))
     }
-    :wish(painter, round, wishes, options) => answer(path, AnswerRequest {
+    :wish(painter, round, wishes, options) => submit(path, Request {
       painter,
-      round,
-      change: :wishes(wishes, options.is_final, options.canvas),
+      action: :answer(round, :wishes(wishes, options.is_final, options.canvas)),
     })
     :canvas(painter, round, size) =>
-      answer(path, AnswerRequest { painter, round, change: :canvas(size) })
-    :pass(painter, round) => answer(path, AnswerRequest { painter, round, change: :pass })
-    :extend(painter, round, deadline) => {
-      // An unknown time zone is a bad command line, so it has to be found before anything is saved.
-      local = zone.local(system.time_zone())
-      extend(path, ExtensionRequest { painter, round, deadline }, local)
-    }
-    :work(painter, title, size, wishes, options) =>
-      list(path, ListRequest { painter, change: :put(title, size, wishes, options.or_nearest) })
-    :withdraw(painter, title) => list(path, ListRequest { painter, change: :withdraw(title) })
-    :works(painter) => list(path, ListRequest { painter, change: none })
+      submit(path, Request { painter, action: :answer(round, :canvas(size)) })
+    :pass(painter, round) => submit(path, Request { painter, action: :answer(round, :pass) })
+    :extend(painter, round, deadline) =>
+      submit(path, Request { painter, action: :extend(round, deadline) })
+    :work(painter, title, size, wishes, options) => submit(path, Request {
+      painter,
+      action: :list(:put(title, size, wishes, options.or_nearest)),
+    })
+    :withdraw(painter, title) => submit(path, Request { painter, action: :list(:withdraw(title)) })
+    :works(painter) => submit(path, Request { painter, action: :list(none) })
     :plan => io.write_stdout(report.plan(folder.visit(path)))
     :watch => watch.follow(path)
     :status => io.write_stdout(report.status(folder.visit(path), zone.local(system.time_zone())))

@@ -84,6 +84,11 @@ fn advance(
 // take space away, so the best spot stays the best unless they can touch that very spot.
 fn is_certain(found: Spot?, turn: Size, answers: [Answer], outcomes: [Outcome], gap: Cm) -> Bool {
   require turn <= answers.size == outcomes.size
+  claim result == every earlier in 0..turn {
+    if found is some(spot) and outcomes[earlier] is :waiting {
+      stays_clear(answers[earlier], spot.place, gap)
+    }
+  }
 
   spot = found else return true
   not any earlier in 0..turn {
