@@ -41,8 +41,6 @@
   works left than turns.
 - Replacing a work takes the title's new spelling. A title that's withdrawn and listed again goes to
   the end.
-- Withdrawing the only work empties the list, so the painter's turns with no answer get the standard
-  canvas at their deadlines again.
 - A painter with no turn left for the list can still withdraw a work.
 
 **Deadlines**
