@@ -75,7 +75,11 @@ pub Wish is FromText {
 
 pub fn Request.submit(self, edit draft: Draft, now: Moment) {
   claim if succeeds { @is_recorded(old draft, draft, now) }
-  claim if fails refusal { refusal.is_true(self, draft) }
+  claim if fails refusal { refusal.is_true(self, draft) } by {
+    // This step keeps the proof quick.
+    cases @action
+  }
+
   claim if @is_valid_answer(old draft, now) { succeeds }
 
   // A request only changes what it's about, and nothing if it's refused.
@@ -120,6 +124,10 @@ pub fn Request.submit(self, edit draft: Draft, now: Moment) {
 
 pub fn find_painter(show: Show, name: Str) -> Size {
   claim if succeeds { is_painter(show, result, name) }
+  claim if fails refusal {
+    refusal == :no_painter(name)
+      and every painter in show.painters { not is_same_name(painter, name) }
+  }
 
   show.find_painter(name) else fail Refusal.no_painter(name)
 }
